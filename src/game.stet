@@ -1,0 +1,41 @@
+// What a studio tells the tool about its game.
+import time { Date }
+
+// Two files have the same contents if their sizes and SHA-256 digests match.
+pub data Contents { size: Size, digest: [u8; 32] }
+
+// A pack's files. An asset is named by its path inside its pack, which a move doesn't change.
+pub type Files = Map<Text, Contents>
+
+// An arrangement: each pack's files, by the pack's name.
+pub type Packs = Map<Text, Files>
+
+// Both ends are included.
+pub data Period { from: Date, to: Date } where from <= to, "ends before it starts"
+
+pub data Season { name: Text, dates: List<Period>, packs: List<Text> = [] }
+
+// A level with no seasons is permanent.
+pub data Level { name: Text, seasons: List<Text> }
+
+pub data Game {
+  packs: Packs,                    // what players have now
+  needs: Map<Text, List<Level>>,   // the levels that need each asset
+  history: Map<Text, List<Date>>,  // the days on which each asset changed
+  seasons: List<Season>,
+  pack_limit: Size,
+}
+
+pub fn total_size(files: Files) -> Int { files.map((_, contents) => contents.size).sum() }
+
+// A season owns the packs that it lists, and those named after it, as in "winter" or "winter.2".
+pub fn Season.owns(self, pack: Str) -> Bool {
+  @packs.any(listed => listed == pack) or pack.cut('.').0.equals_no_case_ascii(@name)
+}
+
+// Returns the name of the pack's season, or none if the pack is permanent.
+pub fn Game.season_of(self, pack: Str) -> Text? {
+  claim (result is none) == every season in @seasons { not season.owns(pack) }
+
+  @seasons.first_where(season => season.owns(pack))?.name
+}

@@ -1,0 +1,176 @@
+// The rules for an arrangement, and its download. Each is stated as a spec function, and the code
+// that the program runs is proved to agree with it.
+import ./game { Contents, Files, Game, Level, Packs, total_size }
+
+pub spec fn has_each_asset_once(game: Game, packs: Packs) -> Bool {
+  every path, _ in game.needs { packs.count((_, files) => files.has(path)) == 1 }
+}
+
+pub spec fn fits_limit(game: Game, packs: Packs) -> Bool {
+  every _, files in packs {
+    files.values().sum(contents => contents.size) <= game.pack_limit
+  }
+}
+
+// A seasonal pack is only needed by levels that are available in that season and at no other time.
+pub spec fn respects_seasons(game: Game, packs: Packs) -> Bool {
+  every name, files in packs {
+    every path, _ in files {
+      if game.season_of(name) is some(season) and game.needs.get(path) is some(levels) {
+        every level in levels { level.seasons.size == 1 and level.seasons[0] == season }
+      }
+    }
+  }
+}
+
+pub spec fn follows_rules(game: Game, packs: Packs) -> Bool {
+  has_each_asset_once(game, packs) and fits_limit(game, packs) and respects_seasons(game, packs)
+}
+
+// The ways in which an arrangement breaks the rules.
+pub data Faults {
+  not_once: List<Text>,       // needed assets that are in no pack, or in several
+  oversized: List<Text>,      // packs
+  out_of_season: List<Text>,  // seasonal packs that hold an asset that's needed at other times
+}
+
+pub fn Faults.is_empty(self) -> Bool {
+  @not_once.is_empty() and @oversized.is_empty() and @out_of_season.is_empty()
+}
+
+pub fn find_faults(game: Game, packs: Packs) -> Faults {
+  claim result.is_empty() == follows_rules(game, packs)
+
+  Faults {
+    not_once: assets_not_once(game, packs),
+    oversized: oversized_packs(game, packs),
+    out_of_season: packs_out_of_season(game, packs),
+  }
+}
+
+// Returns how many packs hold each path.
+fn count_copies(packs: Packs) -> Map<Text, Int> {
+  claim every path: Text {
+    (result.get(path) else 0) == packs.count((_, files) => files.has(path))
+  }
+
+  var copies = Map<Text, Int>()
+  for at in 0..packs.size {
+    invariant every path: Text {
+      (copies.get(path) else 0) == packs.entry_list()[..at].count(pack => pack.value.has(path))
+    }
+
+    add_copies(edit copies, packs.value_at(at))
+  }
+
+  copies
+}
+
+fn add_copies(edit copies: Map<Text, Int>, files: Files) {
+  claim every path: Text {
+    (copies.get(path) else 0)
+      == ((old copies).get(path) else 0) + if files.has(path) { 1 } else { 0 }
+  }
+
+  for path, _ in files { copies.get_or_insert(path, 0) += 1 }
+}
+
+fn assets_not_once(game: Game, packs: Packs) -> List<Text> {
+  claim result.is_empty() == has_each_asset_once(game, packs)
+
+  copies = count_copies(packs)
+  game.needs.keys().filter(path => copies.get(path) != 1)
+}
+
+fn oversized_packs(game: Game, packs: Packs) -> List<Text> {
+  claim result.is_empty() == fits_limit(game, packs)
+
+  packs.filter_map((name, files) => if total_size(files) > game.pack_limit { name } else { none })
+}
+
+fn packs_out_of_season(game: Game, packs: Packs) -> List<Text> {
+  claim result.is_empty() == respects_seasons(game, packs)
+
+  packs.filter_map((name, files) => if is_in_season(game, name, files) { none } else { name })
+}
+
+fn is_in_season(game: Game, pack: Str, files: Files) -> Bool {
+  season = game.season_of(pack) else return true
+  files.all((path, _) => {
+    levels = game.needs.get(path) else return true
+    levels.all(level => level.seasons == [season])
+  })
+}
+
+// Every file of `from` is somewhere in `to`, with the same path and contents.
+pub spec fn keeps_files(from: Packs, to: Packs) -> Bool {
+  every _, files in from {
+    every path, contents in files {
+      any _, other in to { other.get(path) == contents }
+    }
+  }
+}
+
+pub fn has_all_files(from: Packs, to: Packs) -> Bool {
+  claim result == keeps_files(from, to)
+
+  kept = all_files(to)
+  from.all((_, files) => files.all((path, contents) => kept.has((path, contents))))
+}
+
+fn all_files(packs: Packs) -> Set<(Text, Contents)> {
+  claim every path: Text, contents: Contents {
+    result.has((path, contents)) == any _, files in packs { files.get(path) == contents }
+  }
+
+  var found = Set<(Text, Contents)>()
+  for at in 0..packs.size {
+    invariant every path: Text, contents: Contents {
+      found.has((path, contents)) == any i in 0..at { packs.value_at(i).get(path) == contents }
+    }
+
+    add_files(edit found, packs.value_at(at))
+  }
+
+  found
+}
+
+fn add_files(edit found: Set<(Text, Contents)>, files: Files) {
+  claim every path: Text, contents: Contents {
+    found.has((path, contents))
+      == ((old found).has((path, contents)) or files.get(path) == contents)
+  }
+
+  for next_path, next_contents in files {
+    invariant every path: Text, contents: Contents {
+      found.has((path, contents))
+        == ((old found).has((path, contents))
+          or (files.get(path) == contents and not _rest.has(path)))
+    }
+
+    found.add((next_path, next_contents))
+  }
+}
+
+// A pack is new or changed unless players have one with the same name, paths and contents.
+pub spec fn exact_download(before: Packs, after: Packs) -> Int {
+  after.entry_list()
+    .filter(pack => not (before.has(pack.key) and before[pack.key] == pack.value))
+    .sum(pack => pack.value.values().sum(contents => contents.size))
+}
+
+pub fn is_downloaded(before: Packs, name: Str, files: Files) -> Bool {
+  had = before.get(name) else return true
+  had != files
+}
+
+pub fn download_size(before: Packs, after: Packs) -> Int {
+  claim result == exact_download(before, after)
+
+  var total = 0
+  for name, files in after {
+    if is_downloaded(before, name, files) { total += total_size(files) }
+  }
+
+  total
+}

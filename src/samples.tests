@@ -1,0 +1,55 @@
+// Short ways to write small games in tests.
+import time { Date }
+import ./game { Contents, Files, Game, Level, Packs, Period, Season }
+
+pub fn date(text: Str) -> Date { Date.read(text) else panic("a test's date is wrong") }
+
+// Reads files that are written as "tree=40 rock=5". Files of the same size have the same contents.
+pub fn files_of(text: Str) -> Files {
+  var files = Files()
+  for word in text.words() {
+    (path, some(digits)) = word.cut('=') else panic("a test's file has no size")
+    size = Size.of(digits.to_int() else -1) else panic("a test's size is wrong")
+    files[path] = Contents { size, digest: [0; 32] }
+  }
+
+  files
+}
+
+// Reads packs that are written as "base: tree=40 rock=5; winter: snow=9".
+pub fn packs_of(text: Str) -> Packs {
+  var packs = Packs()
+  for part in text.split(';') {
+    (name, some(files)) = part.cut(':') else panic("a test's pack has no name")
+    packs[name.trim()] = files_of(files)
+  }
+
+  packs
+}
+
+pub fn season(name: Str, from: Str, to: Str) -> Season {
+  Season { name, dates: [Period { from: date(from), to: date(to) }] }
+}
+
+// Makes a game with two seasons, in which each asset is needed by one level. That level is seasonal
+// if the asset's path begins with "spring/" or "winter/". Nothing needs a path in "spare/".
+pub fn game_of(packs_text: Str, pack_limit: Size = 100) -> Game {
+  packs = packs_of(packs_text)
+  seasons = [
+    season("winter", "2026-12-01", "2027-01-31"),
+    season("spring", "2027-04-01", "2027-04-30"),
+  ]
+  var needs = Map<Text, List<Level>>()
+  for _, files in packs {
+    for path, _ in files {
+      match path.cut('/').0 {
+        "spare" => {}
+        "winter" => needs[path] = [Level { name: "rink", seasons: ["winter"] }]
+        "spring" => needs[path] = [Level { name: "meadow", seasons: ["spring"] }]
+        else => needs[path] = [Level { name: "town", seasons: [] }]
+      }
+    }
+  }
+
+  Game { packs, needs, history: Map(), seasons, pack_limit }
+}
