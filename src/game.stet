@@ -1,4 +1,5 @@
 // What a studio tells the tool about its game.
+import json
 import time { Date }
 
 // Two files have the same contents if their sizes and SHA-256 digests match.
@@ -12,6 +13,7 @@ pub type Packs = Map<Text, Files>
 
 // Both ends are included.
 pub data Period { from: Date, to: Date } where from <= to, "ends before it starts"
+Period is json.Json
 
 pub data Season { name: Text, dates: List<Period>, packs: List<Text> = [] }
 
@@ -25,6 +27,14 @@ pub data Game {
   seasons: List<Season>,
   pack_limit: Size,
 }
+
+// Why the tool can't go on, in words for the studio.
+pub data Refusal { message: Text }
+
+pub fn Refusal.new(take message: Text) -> Refusal { Refusal { message } }
+
+// New permanent packs are named "permanent.1" and so on, so no season may have this name.
+pub const permanent_prefix = "permanent"
 
 pub fn total_size(files: Files) -> Int { files.map((_, contents) => contents.size).sum() }
 
