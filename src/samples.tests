@@ -53,3 +53,12 @@ pub fn game_of(packs_text: Str, pack_limit: Size = 100) -> Game {
 
   Game { packs, needs, history: Map(), seasons, pack_limit }
 }
+
+pub fn today() -> Date { date("2027-01-07") }
+
+pub fn days_from_today(days: Int) -> Date { today().plus_days(days) else panic("it's in range") }
+
+// Records edits that a 365-day forecast replays on these days.
+pub fn add_edits(edit game: Game, path: Str, days: [Int]) {
+  game.history.get_or_insert(path, []).append(days.map(day => days_from_today(day - 365)))
+}

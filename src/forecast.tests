@@ -1,0 +1,114 @@
+import ./game { Contents, Level, Period }
+import ./samples { add_edits, date, days_from_today, game_of, packs_of, today }
+
+// Winter's last day is day 24 of this forecast, and spring runs from day 84 to day 113.
+fn later(game: Game) -> Int { Forecast(today(), 365).later_downloads(game, game.packs) }
+
+test "each day with an edit costs the whole pack once" {
+  var game = game_of("a: tree=1 rock=10; b: sky=100")
+  expect later(game) == 0
+  add_edits(edit game, "tree", [9, 5, 5])
+  add_edits(edit game, "rock", [5])
+  expect later(game) == 22
+}
+
+test "edits before the span or after today aren't replayed" {
+  var game = game_of("a: tree=1")
+  add_edits(edit game, "tree", [-9, 0, 366])
+  game.history["tree"].push(date("9999-12-31"))
+  expect later(game) == 0
+  add_edits(edit game, "tree", [1, 365])
+  expect later(game) == 2
+}
+
+test "an expiring file changes a permanent pack, and then stops weighing on it" {
+  var game = game_of("a: tree=1 winter/snow=10")
+  expect later(game) == 1
+  add_edits(edit game, "tree", [24, 30])
+  add_edits(edit game, "winter/snow", [40])
+  expect later(game) == 11 + 1 + 1
+}
+
+test "a seasonal pack expires for free, and gathers its edits until it opens" {
+  var game = game_of("winter: winter/snow=1; spring: spring/egg=10")
+  expect later(game) == 0
+  add_edits(edit game, "spring/egg", [2, 30, 84, 113, 114])
+  expect later(game) == 20
+}
+
+test "a file whose season is over is dead weight" {
+  var game = game_of("a: tree=1 winter/snow=10")
+  game.seasons[0] = samples.season("winter", "2026-12-01", "2027-01-06")
+  add_edits(edit game, "winter/snow", [3])
+  add_edits(edit game, "tree", [4])
+  expect later(game) == 11
+}
+
+type Offset = Int where -3 <= it <= 12
+type Use = always | winter | spring | both | never_used
+data SampleFile { size: u8, use: Use, edits: List<Offset> }
+
+// Plays out a ten-day forecast one day at a time, for a single pack.
+fn played_out(files: [SampleFile], winter: [Int], spring: [Int], is_winter_pack: Bool) -> Int {
+  var total = 0, is_stale = false, present = copy files
+  for day in 1..=10 {
+    var left = List<SampleFile>()
+    for file in present {
+      last = match file.use {
+        :winter => winter.max()
+        :spring => spring.max()
+        :both => (winter + spring).max()
+        :always | :never_used => none
+      }
+
+      is_over = last is some(end) and end < 0
+      if last == day - 1 or (file.edits.has(day) and not is_over) { is_stale = true }
+      if last != day - 1 { left.push(file) }
+    }
+
+    present = left
+    if is_stale and (winter.has(day) or not is_winter_pack) {
+      total += present.sum(file => Int(file.size))
+      is_stale = false
+    }
+  }
+
+  total
+}
+
+test "matches a day-by-day model" (
+  files: List<SampleFile>,
+  winter: [(Offset, Offset); 2],
+  spring_day: Offset,
+  is_winter_pack: Bool,
+) {
+  var game = game_of("a:"), pack = Files(), winter_days = List<Int>()
+  game.seasons[0].dates = winter.map(((a, b)) => {
+    Period { from: days_from_today(min(a, b)), to: days_from_today(max(a, b)) }
+  })
+
+  game.seasons[1].dates = [
+    Period { from: days_from_today(spring_day), to: days_from_today(spring_day) },
+  ]
+  for (a, b) in winter {
+    for day in min(a, b)..=max(a, b) { winter_days.push(day) }
+  }
+
+  for at, file in files {
+    path = "file{at}"
+    pack[path] = Contents { size: file.size, digest: [0; 32] }
+    game.history[path] = file.edits.map(day => days_from_today(day - 10))
+    seasons: List<Text> = match file.use {
+      :always => []
+      :winter => ["winter"]
+      :spring => ["spring"]
+      :both => ["winter", "spring"]
+      :never_used => continue
+    }
+
+    game.needs[path] = [Level { name: "level", seasons }]
+  }
+
+  load = Forecast(today(), 10).pack_load(game, if is_winter_pack { "winter" } else { "a" }, pack)
+  expect load.cost() == played_out(files, winter_days, [spring_day], is_winter_pack)
+}
