@@ -1,0 +1,100 @@
+// Searches for a better arrangement. Nothing here is trusted: plan.stet checks what it proposes.
+//
+// Moving one file out of a pack makes players download the rest again, and then the rest can be
+// moved for free. So the search chooses whole packs to rebuild, and regroups their files.
+import unicode
+import ./forecast { Forecast, Load }
+import ./game { Files, Game, Packs, permanent_prefix, total_size }
+import ./groups { Group }
+import ./rules
+
+pub fn arrange(game: Game, forecast: Forecast) -> Packs {
+  faults = rules.find_faults(game, game.packs)
+  broken = Set.of(faults.oversized + faults.out_of_season)
+  var packs = Packs(), regrouped = List<Group>()
+  for name, files in without_duplicates(game, faults.not_once, broken) {
+    if broken.has(name) or files != game.packs[name] {
+      regrouped.append(regroup(game, forecast, name, files))
+    } else {
+      packs[name] = files
+    }
+  }
+
+  add_groups(edit packs, game, regrouped)
+  packs
+}
+
+// Leaves one copy of each asset, in the largest pack that doesn't have to be rebuilt anyway.
+fn without_duplicates(game: Game, duplicated: [Text], broken: Set<Text>) -> Packs {
+  var packs = copy game.packs, rebuilt = copy broken
+  sizes = Map.of_pairs(game.packs.map((name, files) => (name, total_size(files))))
+  for path in duplicated {
+    holders = game.packs.filter_map((name, files) => if files.has(path) { name } else { none })
+    keeper = holders.max_by(name => (not rebuilt.has(name), sizes[name]))
+      else panic("a needed asset is in some pack")
+    for name in holders {
+      if name == keeper { continue }
+      packs[name].swap_remove(path)
+      rebuilt.add(name)
+    }
+  }
+
+  packs
+}
+
+// Returns the season whose packs suit an asset, or none if it belongs in a permanent pack.
+fn home_season(game: Game, path: Str) -> Text? {
+  levels = game.needs[path]
+  [season] = levels[0].seasons else return none
+  if levels.all(level => level.seasons == levels[0].seasons) { season } else { none }
+}
+
+// Returns an item for each file that may move. Nobody has said who uses the files that no level
+// lists, so they come first, as one item that's tied to their pack.
+fn items_of(game: Game, forecast: Forecast, name: Str, files: Files) -> List<Group> {
+  var fixed = Group { files: [], load: Load.empty(), season: game.season_of(name), name }
+  var movable = List<Group>()
+  for path in files.keys().sorted() {
+    is_needed = game.needs.has(path)
+    season = if is_needed { home_season(game, path) } else { fixed.season }
+    load = forecast.file_load(game, path, files[path].size, season)
+    item = Group { files: [(path, files[path])], load, season }
+    if is_needed { movable.push(item) } else { fixed.absorb(item) }
+  }
+
+  if not fixed.files.is_empty() { movable.insert(0, fixed) }
+  movable
+}
+
+// Divides one pack's files into groups that keep the rules.
+fn regroup(game: Game, forecast: Forecast, name: Str, files: Files) -> List<Group> {
+  var parts = List<Group>()
+  for _, items in items_of(game, forecast, name, files).group_by(item => item.season) {
+    parts.append(groups.fill(items, game.pack_limit))
+  }
+
+  // The largest group that can keep the pack's name does, so that few files move.
+  season = game.season_of(name)
+  if parts.all(part => part.name is none)
+      and parts.find_max_by(part => (part.season == season, part.size())) is some(at)
+      and parts[at].season == season {
+    parts[at].name = name
+  }
+
+  parts
+}
+
+fn add_groups(edit packs: Packs, game: Game, take regrouped: List<Group>) {
+  // Names are compared as a disk that ignores case would compare them.
+  var taken = Set.of(game.packs.map((name, _) => unicode.name_key(name)))
+  for group in take regrouped {
+    name = group.name else new_name(edit taken, group.season else permanent_prefix)
+    packs[name] = Map.of_pairs(group.files.sorted_by(file => file.0[..]))
+  }
+}
+
+fn new_name(edit taken: Set<Text>, prefix: Str) -> Text {
+  var number = 1
+  while not taken.add(unicode.name_key("{prefix}.{number}")) { number += 1 }
+  "{prefix}.{number}"
+}

@@ -1,0 +1,54 @@
+// A plan is the only thing that's previewed or staged, and only this module can make one.
+import ./arrange
+import ./forecast { Forecast }
+import ./game { Game, Packs, Refusal, total_size }
+import ./rules
+
+pub type Plan { pub readonly game: Game, pub readonly packs: Packs, pub readonly download: Int }
+  claim rules.has_each_asset_once(@game, @packs)
+  claim rules.fits_limit(@game, @packs)
+  claim rules.respects_seasons(@game, @packs)
+  claim rules.keeps_files(@game.packs, @packs) and rules.keeps_files(@packs, @game.packs)
+  claim @download == rules.exact_download(@game.packs, @packs)
+
+pub fn propose(take game: Game, forecast: Forecast) -> Plan {
+  claim if succeeds { identical(result.game, old game) }
+
+  refuse_if_impossible(game)
+  packs = arrange.arrange(game, forecast)
+  is_sound = rules.find_faults(game, packs).is_empty()
+    and rules.has_all_files(game.packs, packs)
+    and rules.has_all_files(packs, game.packs)
+  if not is_sound {
+    panic("the search proposed an arrangement that breaks the rules")
+  }
+
+  download = rules.download_size(game.packs, packs)
+  Plan { game, packs, download }
+}
+
+fn refuse_if_impossible(game: Game) {
+  limit = game.pack_limit
+  for name, files in game.packs {
+    for path, contents in files {
+      if contents.size > limit {
+        fail Refusal(
+          "{name}/{path} is {contents.size.with_commas()} bytes, so no pack of {limit.with_commas()} can hold it"
+        )
+      }
+    }
+
+    if total_size(files.filter((path, _) => not game.needs.has(path))) > limit {
+      fail Refusal(
+        "pack {name} is over the limit with only the files that no level lists: list them, so that they can move"
+      )
+    }
+  }
+}
+
+// The harm that the rule about seasons is there to prevent, in the spec's own words.
+pub proof fn permanent_levels_need_no_seasonal_pack(plan: Plan, pack: Text, path: Text) {
+  require plan.packs.has(pack) and plan.packs[pack].has(path) and plan.game.needs.has(path)
+  require any level in plan.game.needs[path] { level.seasons.is_empty() }
+  claim every season in plan.game.seasons { not season.owns(pack) }
+}
