@@ -8,13 +8,26 @@ import ./game { Files, Game, Packs, permanent_prefix, total_size }
 import ./groups { Group }
 import ./rules
 
-pub fn arrange(game: Game, forecast: Forecast) -> Packs {
+pub data Policy {
+  // What one more pack has to save. Without this, every edited file would get a pack of its own.
+  pack_cost: Size,
+}
+
+// Scales with the game, so that a generous size limit doesn't rule out every split.
+pub fn usual_pack_cost(game: Game) -> Size {
+  game_size = game.packs.map((_, files) => total_size(files)).sum()
+  min(game.pack_limit / 10, game_size / 100)
+}
+
+pub fn arrange(game: Game, forecast: Forecast, policy: Policy) -> Packs {
   faults = rules.find_faults(game, game.packs)
   broken = Set.of(faults.oversized + faults.out_of_season)
   var packs = Packs(), regrouped = List<Group>()
   for name, files in without_duplicates(game, faults.not_once, broken) {
-    if broken.has(name) or files != game.packs[name] {
-      regrouped.append(regroup(game, forecast, name, files))
+    parts = regroup(game, forecast, policy, name, files)
+    is_required = broken.has(name) or files != game.packs[name]
+    if is_required or gain(forecast.pack_load(game, name, files), parts, policy) > 0 {
+      regrouped.append(parts)
     } else {
       packs[name] = files
     }
@@ -22,6 +35,12 @@ pub fn arrange(game: Game, forecast: Forecast) -> Packs {
 
   add_groups(edit packs, game, regrouped)
   packs
+}
+
+// Returns what rebuilding a pack as `parts` saves later, less what it costs now.
+fn gain(current: Load, parts: [Group], policy: Policy) -> i128 {
+  saving = current.cost() - parts.sum(part => part.load.cost())
+  i128(saving - current.size()) - i128(policy.pack_cost) * max(parts.size - 1, 0)
 }
 
 // Leaves one copy of each asset, in the largest pack that doesn't have to be rebuilt anyway.
@@ -66,11 +85,13 @@ fn items_of(game: Game, forecast: Forecast, name: Str, files: Files) -> List<Gro
   movable
 }
 
-// Divides one pack's files into groups that keep the rules.
-fn regroup(game: Game, forecast: Forecast, name: Str, files: Files) -> List<Group> {
+// Divides one pack's files into groups that keep the rules, and that change at different times.
+fn regroup(game: Game, forecast: Forecast, policy: Policy, name: Str, files: Files) -> List<Group> {
   var parts = List<Group>()
   for _, items in items_of(game, forecast, name, files).group_by(item => item.season) {
-    parts.append(groups.fill(items, game.pack_limit))
+    for alike in groups.separate(items, policy.pack_cost) {
+      parts.append(groups.fill(alike, game.pack_limit))
+    }
   }
 
   // The largest group that can keep the pack's name does, so that few files move.

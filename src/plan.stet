@@ -1,21 +1,27 @@
 // A plan is the only thing that's previewed or staged, and only this module can make one.
-import ./arrange
+import ./arrange { Policy }
 import ./forecast { Forecast }
 import ./game { Game, Packs, Refusal, total_size }
 import ./rules
 
-pub type Plan { pub readonly game: Game, pub readonly packs: Packs, pub readonly download: Int }
+pub type Plan {
+  pub readonly game: Game,
+  pub readonly packs: Packs,
+  pub readonly download: Int,
+  pub readonly later: Int,  // estimated downloads with these packs
+  pub readonly later_if_unchanged: Int,
+}
   claim rules.has_each_asset_once(@game, @packs)
   claim rules.fits_limit(@game, @packs)
   claim rules.respects_seasons(@game, @packs)
   claim rules.keeps_files(@game.packs, @packs) and rules.keeps_files(@packs, @game.packs)
   claim @download == rules.exact_download(@game.packs, @packs)
 
-pub fn propose(take game: Game, forecast: Forecast) -> Plan {
+pub fn propose(take game: Game, forecast: Forecast, policy: Policy) -> Plan {
   claim if succeeds { identical(result.game, old game) }
 
   refuse_if_impossible(game)
-  packs = arrange.arrange(game, forecast)
+  packs = arrange.arrange(game, forecast, policy)
   is_sound = rules.find_faults(game, packs).is_empty()
     and rules.has_all_files(game.packs, packs)
     and rules.has_all_files(packs, game.packs)
@@ -24,7 +30,9 @@ pub fn propose(take game: Game, forecast: Forecast) -> Plan {
   }
 
   download = rules.download_size(game.packs, packs)
-  Plan { game, packs, download }
+  later = forecast.later_downloads(game, packs)
+  later_if_unchanged = forecast.later_downloads(game, game.packs)
+  Plan { game, packs, download, later, later_if_unchanged }
 }
 
 fn refuse_if_impossible(game: Game) {

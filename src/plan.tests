@@ -1,7 +1,9 @@
 import ./game { Level }
-import ./samples { game_of, packs_of, today }
+import ./samples { add_edits, game_of, packs_of, today }
 
-fn plan_for(game: Game) -> Plan { propose(game, Forecast(today(), 365)) }
+fn plan_for(game: Game, pack_cost: Size = 10) -> Plan {
+  propose(game, Forecast(today(), 365), Policy { pack_cost })
+}
 
 test "packs that keep the rules and never change are left alone" {
   game = game_of("a: tree=60 rock=40; empty:; winter: winter/snow=5 spare/x=1")
@@ -41,4 +43,41 @@ test "a game that can't keep the limit is refused" {
   }
 
   expect plan_for(game_of("a: spare/x=60 spare/y=41")) fails Refusal { .. }
+}
+
+test "a busy file leaves a stable pack once that pays for itself" {
+  var game = game_of("a: rock=40 rules=2 tree=40; b: sky=50")
+  add_edits(edit game, "rules", [10])
+  expect plan_for(game).packs == game.packs
+
+  add_edits(edit game, "rules", [20])
+  plan = plan_for(game)
+  expect plan.packs == packs_of("a: rock=40 tree=40; permanent.1: rules=2; b: sky=50")
+  expect (plan.download, plan.later, plan.later_if_unchanged) == (82, 4, 164)
+}
+
+test "a new pack has to save more than its cost" {
+  var game = game_of("a: rock=80 rules=2")
+  add_edits(edit game, "rules", [10, 20])
+  expect plan_for(game, pack_cost: 77).packs.size == 2
+  expect plan_for(game, pack_cost: 78).packs == game.packs
+}
+
+test "files that change together stay together" {
+  var game = game_of("a: p=20 q=20 r=20 s=20")
+  for path in ["p", "r"] { add_edits(edit game, path, [1, 3, 5]) }
+  for path in ["q", "s"] { add_edits(edit game, path, [2, 4, 6]) }
+  expect plan_for(game).packs == packs_of("a: p=20 r=20; permanent.1: q=20 s=20")
+}
+
+test "expiring files move to their seasons' packs" {
+  plan = plan_for(game_of("a: tree=80 winter/snow=5 spring/egg=5"), pack_cost: 1)
+  expect plan.packs == packs_of("a: tree=80; spring.1: spring/egg=5; winter.1: winter/snow=5")
+  expect (plan.download, plan.later, plan.later_if_unchanged) == (90, 0, 165)
+}
+
+test "stable files move away from a busy one that can't" {
+  var game = game_of("a: spare/log=1 tree=80")
+  add_edits(edit game, "spare/log", [1, 2, 3])
+  expect plan_for(game).packs == packs_of("a: spare/log=1; permanent.1: tree=80")
 }
