@@ -33,14 +33,15 @@ pub fn arrange(game: Game, forecast: Forecast, policy: Policy) -> Packs {
     }
   }
 
-  add_groups(edit packs, game, regrouped)
+  add_groups(edit packs, game, groups.merge(regrouped, game.pack_limit, policy.pack_cost))
   packs
 }
 
-// Returns what rebuilding a pack as `parts` saves later, less what it costs now.
+// Returns what rebuilding a pack as `parts` saves later, less what it costs now. Each new pack
+// is charged in full, which covers whatever merging it into another may cost.
 fn gain(current: Load, parts: [Group], policy: Policy) -> i128 {
   saving = current.cost() - parts.sum(part => part.load.cost())
-  i128(saving - current.size()) - i128(policy.pack_cost) * max(parts.size - 1, 0)
+  i128(saving - current.size()) - i128(policy.pack_cost) * parts.count(part => part.name is none)
 }
 
 // Leaves one copy of each asset, in the largest pack that doesn't have to be rebuilt anyway.

@@ -85,3 +85,33 @@ fn running_costs(items: [Group], order: [Size]) -> List<Int> {
 
   costs
 }
+
+// Adds each group that would be a new pack to the group where it costs least, if that's no more
+// than `pack_cost`. Groups that keep a name are never joined, which would only move stable files.
+pub fn merge(take groups: List<Group>, limit: Size, pack_cost: Size) -> List<Group> {
+  var merged = List<Group>(), unnamed = List<Group>()
+  for group in take groups {
+    if group.name is none { unnamed.push(group) } else { merged.push(group) }
+  }
+
+  unnamed.sort_by(group => -group.size())
+  for group in take unnamed {
+    hosts = List
+      .filled_by(merged.size, at => at)
+      .filter(at => merged[at].season == group.season and merged[at].size() <= limit - group.size())
+      .map(at => (cost_of_joining(merged[at].load, group.load), at))
+    if hosts.min() is some((cost, at)) and cost <= pack_cost {
+      merged[at].absorb(group)
+    } else {
+      merged.push(group)
+    }
+  }
+
+  merged
+}
+
+fn cost_of_joining(first: Load, second: Load) -> Int {
+  var joined = copy first
+  joined.add(second)
+  joined.cost() - first.cost() - second.cost()
+}

@@ -16,6 +16,9 @@ pub type Plan {
   claim rules.respects_seasons(@game, @packs)
   claim rules.keeps_files(@game.packs, @packs) and rules.keeps_files(@packs, @game.packs)
   claim @download == rules.exact_download(@game.packs, @packs)
+  claim if rules.follows_rules(@game, @game.packs) {
+    @packs == @game.packs or @download + @later < @later_if_unchanged
+  }
 
 pub fn propose(take game: Game, forecast: Forecast, policy: Policy) -> Plan {
   claim if succeeds { identical(result.game, old game) }
@@ -32,6 +35,11 @@ pub fn propose(take game: Game, forecast: Forecast, policy: Policy) -> Plan {
   download = rules.download_size(game.packs, packs)
   later = forecast.later_downloads(game, packs)
   later_if_unchanged = forecast.later_downloads(game, game.packs)
+  is_repair = not rules.find_faults(game, game.packs).is_empty()
+  if not (is_repair or packs == game.packs or download + later < later_if_unchanged) {
+    panic("the search proposed moves that don't pay for themselves")
+  }
+
   Plan { game, packs, download, later, later_if_unchanged }
 }
 

@@ -1,4 +1,4 @@
-import ./game { Level }
+import ./game { Contents, Files, Level }
 import ./samples { add_edits, game_of, packs_of, today }
 
 fn plan_for(game: Game, pack_cost: Size = 10) -> Plan {
@@ -80,4 +80,108 @@ test "stable files move away from a busy one that can't" {
   var game = game_of("a: spare/log=1 tree=80")
   add_edits(edit game, "spare/log", [1, 2, 3])
   expect plan_for(game).packs == packs_of("a: spare/log=1; permanent.1: tree=80")
+}
+
+test "busy files from different packs share a new one if they change together" {
+  var game = game_of("a: rock=80 p=2; b: sky=80 q=2; c: sea=80 r=9")
+  for path in ["p", "q"] { add_edits(edit game, path, [1, 2, 3]) }
+  add_edits(edit game, "r", [4, 5, 6])
+  expect plan_for(game).packs
+    == packs_of("a: rock=80; b: sky=80; c: sea=80; permanent.1: r=9; permanent.2: p=2 q=2")
+}
+
+test "a misplaced asset joins a pack that's being rebuilt anyway" {
+  plan = plan_for(game_of("a: p=60 q=60; winter: tree=5 winter/snow=1; b: sky=1"))
+  expect plan.packs
+    == packs_of("a: p=60 tree=5; permanent.1: q=60; winter: winter/snow=1; b: sky=1")
+}
+
+type Small = Int where 0 <= it <= 40
+type Day = Int where 0 <= it <= 6
+type Use = town | rink | meadow | rink_and_meadow | town_and_rink | fair | unlisted
+
+table Place | folder: Str {
+  a         | "a"
+  b         | "b"
+  taken     | "permanent.1"
+  winter    | "winter"
+  frost     | "frost"
+  spring    | "spring.1"
+}
+
+data SampleAsset { size: Small, use: Use, edits: List<Day>, place: Place, duplicate: Place? }
+
+fn sample_game(assets: [SampleAsset], limit: Size) -> Game {
+  var game = game_of("frost:", limit)
+  game.seasons[0].packs.push("frost")
+  (town, fair) =
+    (Level { name: "town", seasons: [] }, Level { name: "fair", seasons: ["winter", "spring"] })
+  (rink, meadow) =
+    (Level { name: "rink", seasons: ["winter"] }, Level { name: "meadow", seasons: ["spring"] })
+  for at, asset in assets {
+    path = "file{at}"
+    for place in [asset.place, asset.duplicate else asset.place] {
+      game.packs.get_or_insert(place.folder, Files())[path] = Contents {
+        size: asset.size,
+        digest: [0; 32],
+      }
+    }
+
+    add_edits(edit game, path, asset.edits.map(day => day * 20))
+    game.needs[path] = match asset.use {
+      :town => [town]
+      :rink => [rink]
+      :meadow => [meadow]
+      :rink_and_meadow => [rink, meadow]
+      :town_and_rink => [town, rink]
+      :fair => [fair]
+      :unlisted => continue
+    }
+  }
+
+  game
+}
+
+// The claims allow `propose` to panic or refuse, so this checks that it doesn't without cause. It
+// also checks the rules in a way that shares nothing with rules.stet.
+test "every game that can keep the rules gets a plan that does" (
+  assets: List<SampleAsset>,
+  slack: u8,
+  pack_cost: Small,
+) {
+  limit = 40 + Size(slack)
+  game = sample_game(assets, limit)
+  is_stuck = Place.all.any(place => {
+    stuck = assets.filter(
+      asset => asset.use == :unlisted and (asset.place == place or asset.duplicate == place)
+    )
+    stuck.sum(asset => asset.size) > limit
+  })
+
+  if is_stuck {
+    expect plan_for(game, pack_cost) fails Refusal { .. }
+    return
+  }
+
+  plan = plan_for(game, pack_cost)
+  for at, asset in assets {
+    homes = plan.packs.filter((_, files) => files.has("file{at}")).keys()
+    if asset.use == :unlisted {
+      expect Set.of(homes) == Set.of(game.packs.filter((_, files) => files.has("file{at}")).keys())
+      continue
+    }
+
+    expect homes.size == 1
+    if homes[0].starts_with("winter") or homes[0] == "frost" { expect asset.use == :rink }
+    if homes[0].starts_with("spring") { expect asset.use == :meadow }
+  }
+
+  var download = 0
+  for name, files in plan.packs {
+    size = files.values().sum(contents => contents.size)
+    expect size <= limit
+    if game.packs.get(name)?.keys().sorted() != files.keys().sorted() { download += size }
+  }
+
+  expect plan.download == download
 }
