@@ -43,9 +43,14 @@ pub fn Load.add(edit self, other: Load) {
 }
 
 // Returns the day on which an edit is replayed, or none if it's too old or in the future.
-pub fn Forecast.replay_day(self, edited: Date) -> Size? {
+fn Forecast.replay_day(self, edited: Date) -> Size? {
   day = @span - time.days_between(edited, @today)
   if 1 <= day <= @span { day } else { none }
+}
+
+// Returns how many different days these edits are replayed on.
+pub fn Forecast.count_updates(self, dates: [Date]) -> Int {
+  Set.of(dates.filter_map(date => @replay_day(date))).size
 }
 
 // Returns the last date on which a level needs the asset, if only seasonal levels do.

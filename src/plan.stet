@@ -62,6 +62,19 @@ fn refuse_if_impossible(game: Game) {
   }
 }
 
+pub type Status = new | changed | unchanged | removed
+
+// Returns the names of the packs from before and after the moves, in order.
+pub fn Plan.pack_names(self) -> List<Text> {
+  Set.of(@game.packs.keys() + @packs.keys()).into_list().sorted()
+}
+
+pub fn Plan.status(self, pack: Str) -> Status {
+  files = @packs.get(pack) else return :removed
+  if not rules.is_downloaded(@game.packs, pack, files) { return :unchanged }
+  if @game.packs.has(pack) { :changed } else { :new }
+}
+
 // The harm that the rule about seasons is there to prevent, in the spec's own words.
 pub proof fn permanent_levels_need_no_seasonal_pack(plan: Plan, pack: Text, path: Text) {
   require plan.packs.has(pack) and plan.packs[pack].has(path) and plan.game.needs.has(path)

@@ -1,0 +1,116 @@
+// Describes a plan for the person who has to approve it. The totals come last, where a terminal
+// leaves them in view.
+import unicode
+import ./forecast { Forecast, last_needed }
+import ./game { Files, Game, total_size }
+import ./plan { Plan }
+import ./rules
+
+pub fn describe(plan: Plan, forecast: Forecast) -> Text {
+  sections = [
+    section("Repairs that the rules require", repairs(plan.game), []),
+    section("Moves", moves(plan, forecast), [:left, :left, :left, :right]),
+    section("Packs", packs(plan, forecast), [:left, :left, :left, :right, :right, :right]),
+    section("Downloads", downloads(plan, forecast), [:left, :right, :right]),
+  ]
+
+  sections.filter(text => not text.is_empty()).join("\n")
+}
+
+// The table also makes names from the disk safe to print.
+fn section(title: Str, rows: [List<Text>], alignments: [unicode.Align]) -> Text {
+  if rows.is_empty() { return "" }
+  lines = unicode.format_table(rows, alignments)
+  "{title}\n" + lines.lines().map(line => "  {line}\n").join("")
+}
+
+fn repairs(game: Game) -> List<List<Text>> {
+  faults = rules.find_faults(game, game.packs)
+  lines = faults.oversized.map(name => "pack {name} is over the size limit")
+    + faults.out_of_season.map(
+      name => "pack {name} is seasonal, but has assets that are needed at other times"
+    )
+    + faults.not_once.map(path => "asset {path} is in more than one pack")
+  lines.map(line => [line])
+}
+
+// Lists each asset that leaves a pack, including the spare copies of duplicates.
+fn moves(plan: Plan, forecast: Forecast) -> List<List<Text>> {
+  var homes = Map<Text, Text>()
+  for name, files in plan.packs {
+    for path, _ in files {
+      if plan.game.needs.has(path) { homes[path] = name }
+    }
+  }
+
+  var rows: List<List<Text>> = [["Asset", "From", "To", "Bytes", "Outlook"]]
+  for name, files in plan.game.packs {
+    for path, contents in files {
+      if homes.get(path) is some(home) and home != name {
+        rows.push([
+          path,
+          name,
+          home,
+          contents.size.with_commas(),
+          outlook(plan.game, forecast, path),
+        ])
+      }
+    }
+  }
+
+  if rows.size == 1 { [["none"]] } else { rows }
+}
+
+fn outlook(game: Game, forecast: Forecast, path: Str) -> Text {
+  edits = if game.history.get(path) is some(dates) { forecast.count_updates(dates) } else { 0 }
+  pace = if edits == 0 { "stable" } else { edits.with_noun("edit", "edits") }
+  last = last_needed(game, path) else return pace
+  if last < forecast.today { "expired after {last}" } else { "{pace}, expires after {last}" }
+}
+
+fn packs(plan: Plan, forecast: Forecast) -> List<List<Text>> {
+  var rows: List<List<Text>> = [["Pack", "Season", "Status", "Files", "Bytes", "Later bytes"]]
+  for name in plan.pack_names() {
+    files = plan.packs.get(name) else Files()
+    rows.push([
+      name,
+      plan.game.season_of(name) else "-",
+      plan.status(name).name,
+      files.size.with_commas(),
+      total_size(files).with_commas(),
+      forecast.pack_load(plan.game, name, files).cost().with_commas(),
+    ])
+  }
+
+  rows
+}
+
+fn downloads(plan: Plan, forecast: Forecast) -> List<List<Text>> {
+  saving = plan.later_if_unchanged - plan.later
+  net = saving - plan.download
+  [
+    amount("Download now, for all new or changed packs", plan.download),
+    amount(
+      "Estimate for the next {forecast.span.with_noun("day", "days")}, without the moves",
+      plan.later_if_unchanged,
+    ),
+    amount("Estimate with the moves", plan.later),
+    amount(
+      if saving < 0 { "Estimated later cost" } else { "Estimated later saving" },
+      saving.abs(),
+    ),
+    amount(if net < 0 { "Estimated net cost" } else { "Estimated net saving" }, net.abs()),
+  ]
+}
+
+fn amount(label: Str, bytes: Int) -> List<Text> {
+  [label, "{bytes.with_commas()} bytes", rounded(bytes)]
+}
+
+fn rounded(bytes: Int) -> Text {
+  for (unit, size) in [("TB", 1e12), ("GB", 1e9), ("MB", 1e6), ("kB", 1e3)] {
+    if F64(bytes) >= size { return "{(F64(bytes) / size).to_fixed(1)} {unit}" }
+  }
+
+  ""
+}
