@@ -1,8 +1,13 @@
-// Reads the pack folders.
+// Reads the pack folders, and stages a copy of them in a new arrangement.
 import cores
+import file_details
+import file_trees
 import io
 import sha256
+import system
 import ./game { Contents, Files, Packs, Refusal }
+import ./manifest
+import ./plan { Plan }
 
 // Each folder in `top` is a pack. Hidden names beside them, such as .git, are left out.
 pub fn read_packs(top: io.Folder) -> Packs {
@@ -44,4 +49,43 @@ fn read_contents<E>(file: io.File, each_chunk: fn([u8]) fails E) -> Contents {
   })
 
   Contents { size: hash.size(), digest: hash.digest() }
+}
+
+// The library's limits are meant for strangers' archives. These files are the studio's own.
+const tree_options = system.TreeOptions {
+  max_total_bytes: Size.largest(),
+  max_entries: Size.largest(),
+  max_depth: Size.largest(),
+  max_name_bytes: Size.largest(),
+  allow_control_chars: true,
+  allow_executable: true,
+  mode: 0o666,
+}
+
+// Makes the new folder `out`, whole or not at all. Each file is hashed again as it's copied, so one
+// that was edited after the plan was made stops the staging.
+pub fn stage(plan: Plan, top: io.Folder, out: Path) {
+  var holders = Map<Text, Text>()
+  for name, files in plan.game.packs {
+    for path, _ in files { holders[path] = name }
+  }
+
+  file_trees.save_tree_with(out, tree_options, (edit tree) => {
+    tree.add_folder("packs")
+    for name, files in plan.packs {
+      tree.add_folder("packs/{name}")
+      for path, contents in files {
+        // Files that no level lists may share a path with others, but they never move.
+        source = if plan.game.needs.has(path) { "{holders[path]}/{path}" } else { "{name}/{path}" }
+        file = top.open(source)
+        tree.add_file("packs/{name}/{path}", file_details.metadata_of(file).mode, add => {
+          if read_contents(file, add) != contents {
+            fail Refusal("{top.name_of(source)} changed while it was being staged")
+          }
+        })
+      }
+    }
+
+    tree.add_file("manifest.json", fill: add => add(manifest.render(plan)))
+  })
 }

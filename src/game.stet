@@ -4,6 +4,7 @@ import time { Date }
 
 // Two files have the same contents if their sizes and SHA-256 digests match.
 pub data Contents { size: Size, digest: [u8; 32] }
+Contents is json.Json
 
 // A pack's files. An asset is named by its path inside its pack, which a move doesn't change.
 pub type Files = Map<Text, Contents>

@@ -1,9 +1,11 @@
 // The command line. Only this module and disk.stet touch files.
 import cli
+import error
 import io
 import settings
 import system
 import time { Date }
+import ./approval { Approval }
 import ./arrange { Policy }
 import ./disk
 import ./forecast { Forecast, Span }
@@ -11,6 +13,12 @@ import ./game { Refusal }
 import ./inputs
 import ./plan { Plan }
 import ./preview
+
+// Staging is the only thing that writes. It's only given an approved plan, and a folder that's
+// outside the current packs.
+claim never uses files except [files.read, disk.stage]
+claim before disk.stage(staged, _, _) { last Approval.covers(_, staged) returned true }
+claim before disk.stage(_, _, out) { last io.is_within(out, _) returned false }
 
 // Moves game assets among download packs, so that players' updates stay small.
 data Options {
@@ -27,9 +35,16 @@ data Options {
 
 type Command =
   | preview(Preview)  // propose moves, and show what they cost and save
+  // copy the approved arrangement to a new folder, given the same options as its preview
+  | stage(Stage)
 
 data Preview {
   today: Date?,  // the date to plan from, if it isn't today
+}
+
+data Stage {
+  approve: Approval,  // the code that the preview printed
+  out: cli.File,      // the folder to make
 }
 
 Options is cli.Cli {
@@ -40,6 +55,7 @@ Options is cli.Cli {
 }
 
 Preview is cli.Cli { today as "--today DATE" }
+Stage is cli.Cli { approve as "--approve CODE", out as "--out FOLDER" }
 
 data ByteCount { bytes: Size }
 
@@ -73,12 +89,34 @@ fn make_plan(options: Options, top: io.Folder, forecast: Forecast) -> Plan {
 fn run_preview(options: Options, today: Date) {
   forecast = Forecast(today, options.days)
   proposed = make_plan(options, io.Folder.open_to_read(options.packs.path()), forecast)
-  io.write_stdout(preview.describe(proposed, forecast))
+  io.write_stdout(
+    "{preview.describe(proposed, forecast)}\nApproval code: {Approval.of(proposed, today)}\n"
+  )
+}
+
+fn run_stage(options: Options, asked: Stage) {
+  (packs, out) = (options.packs.path(), asked.out.path())
+  if io.is_within(out, packs) { fail Refusal("{asked.out} is inside the current packs") }
+  if io.exists(out) { fail Refusal("{asked.out} already exists") }
+
+  top = io.Folder.open_to_read(packs)
+  proposed = make_plan(options, top, Forecast(asked.approve.planned_on, options.days))
+  if not asked.approve.covers(proposed) {
+    fail Refusal(
+      "that code isn't for this plan: a file or an option differs from the preview's, so preview again"
+    )
+  }
+
+  disk.stage(proposed, top, out)
+  io.write_stdout(
+    "Staged {proposed.packs.size.with_noun("pack", "packs")} in {asked.out}. Players will download {proposed.download.with_commas()} bytes.\n"
+  )
 }
 
 fn run(options: Options) {
   match options.command {
     :preview(asked) => run_preview(options, asked.today else time.date(Clock.now()))
+    :stage(asked) => run_stage(options, asked)
   }
 }
 
@@ -88,6 +126,7 @@ fn main() -> u8 {
     message = match e {
       Refusal(refusal) => refusal.message
       io.Error(failure) => failure.unquoted()
+      error.Error(failure) => failure.operator_message()
     }
 
     return io.report(1, "repack: {system.unquoted_line(message)}")
