@@ -13,9 +13,14 @@ const fingerprint_digits = 16
 
 // Covers every file's contents, its pack before and after, and each pack's season.
 pub fn Approval.of(plan: Plan, planned_on: Date) -> Approval {
-  seasons = plan.pack_names().map(name => plan.game.season_of(name))
-  digest =
-    sha256.sha256(json.encode(plan.game.packs) + json.encode(plan.packs) + json.encode(seasons))
+  var hash = sha256.Sha256.new()
+  for name in plan.pack_names() {  // They're sorted, so the search's order doesn't matter.
+    hash.add(json.encode((name, plan.game.season_of(name))))
+    hash.add(if plan.game.packs.get(name) is some(files) { json.encode(files) } else { "new" })
+    hash.add(if plan.packs.get(name) is some(files) { json.encode(files) } else { "removed" })
+  }
+
+  digest = hash.digest()
   Approval { planned_on, fingerprint: codec.hex(digest[..fingerprint_digits / 2]) }
 }
 

@@ -11,7 +11,11 @@ import ./rules
 pub data Policy {
   // What one more pack has to save. Without this, every edited file would get a pack of its own.
   pack_cost: Size,
+  budget: Size? = none,  // the most that players may have to download now
 }
+
+// A pack that keeps the rules, but is worth rebuilding as `parts`.
+data Candidate { name: Text, size: Int, gain: i128, parts: List<Group> }
 
 // Scales with the game, so that a generous size limit doesn't rule out every split.
 pub fn usual_pack_cost(game: Game) -> Size {
@@ -22,15 +26,30 @@ pub fn usual_pack_cost(game: Game) -> Size {
 pub fn arrange(game: Game, forecast: Forecast, policy: Policy) -> Packs {
   faults = rules.find_faults(game, game.packs)
   broken = Set.of(faults.oversized + faults.out_of_season)
-  var packs = Packs(), regrouped = List<Group>()
+  var packs = Packs(), regrouped = List<Group>(), candidates = List<Candidate>()
   for name, files in without_duplicates(game, faults.not_once, broken) {
     parts = regroup(game, forecast, policy, name, files)
-    is_required = broken.has(name) or files != game.packs[name]
-    if is_required or gain(forecast.pack_load(game, name, files), parts, policy) > 0 {
+    if broken.has(name) or files != game.packs[name] {
       regrouped.append(parts)
-    } else {
-      packs[name] = files
+      continue
     }
+
+    packs[name] = files
+    current = forecast.pack_load(game, name, files)
+    gain = gain_from(current, parts, policy)
+    if gain > 0 {
+      candidates.push(Candidate { name, size: current.size(), gain, parts })
+    }
+  }
+
+  // Repairs come first. What's left of the budget goes where each byte gains the most.
+  var download = regrouped.sum(group => group.size())
+  candidates.sort_by(candidate => -F64(candidate.gain) / F64(candidate.size))
+  for candidate in take candidates {
+    if policy.budget is some(budget) and download + candidate.size > budget { continue }
+    download += candidate.size
+    packs.swap_remove(candidate.name)
+    regrouped.append(take candidate.parts)
   }
 
   add_groups(edit packs, game, groups.merge(regrouped, game.pack_limit, policy.pack_cost))
@@ -39,7 +58,7 @@ pub fn arrange(game: Game, forecast: Forecast, policy: Policy) -> Packs {
 
 // Returns what rebuilding a pack as `parts` saves later, less what it costs now. Each new pack
 // is charged in full, which covers whatever merging it into another may cost.
-fn gain(current: Load, parts: [Group], policy: Policy) -> i128 {
+fn gain_from(current: Load, parts: [Group], policy: Policy) -> i128 {
   saving = current.cost() - parts.sum(part => part.load.cost())
   i128(saving - current.size()) - i128(policy.pack_cost) * parts.count(part => part.name is none)
 }

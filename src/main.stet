@@ -22,11 +22,12 @@ claim before disk.stage(_, _, out) { last io.is_within(out, _) returned false }
 
 // Moves game assets among download packs, so that players' updates stay small.
 data Options {
-  packs: cli.File,    // the folder that holds the current pack folders
-  levels: cli.File,   // CSV with the columns level and asset
-  history: cli.File,  // CSV with the columns date and asset
-  seasons: cli.File,  // JSON that lists the seasons
-  limit: ByteCount,   // the largest that a pack may be, such as 200MB or 2GiB
+  packs: cli.File,     // the folder that holds the current pack folders
+  levels: cli.File,    // CSV with the columns level and asset
+  history: cli.File,   // CSV with the columns date and asset
+  seasons: cli.File,   // JSON that lists the seasons
+  limit: ByteCount,    // the largest that a pack may be, such as 200MB or 2GiB
+  budget: ByteCount?,  // the most that players may have to download now
   // what a new pack has to save (by default, 10% of the limit or 1% of the game, if less)
   pack_cost: ByteCount?,
   days: Span = 365,  // how many days of history to replay as the estimate
@@ -50,6 +51,7 @@ data Stage {
 Options is cli.Cli {
   packs as "--packs FOLDER",
   limit as "--limit SIZE",
+  budget as "--budget SIZE",
   pack_cost as "--pack-cost SIZE",
   command as "COMMAND"
 }
@@ -82,7 +84,11 @@ fn make_plan(options: Options, top: io.Folder, forecast: Forecast) -> Plan {
   changes = read_list(options.history.path(), options.history.text(), inputs.parse_history)
   seasons = read_list(options.seasons.path(), options.seasons.text(), inputs.parse_seasons)
   game = inputs.assemble(disk.read_packs(top), needs, changes, seasons, options.limit.bytes)
-  policy = Policy { pack_cost: options.pack_cost?.bytes else arrange.usual_pack_cost(game) }
+  policy = Policy {
+    pack_cost: options.pack_cost?.bytes else arrange.usual_pack_cost(game),
+    budget: options.budget?.bytes,
+  }
+
   plan.propose(game, forecast, policy)
 }
 

@@ -76,13 +76,21 @@ const expected_preview = """
     Estimated later saving                             2,700 bytes  2.7 kB
     Estimated net saving                               1,475 bytes  1.5 kB
 
-  Approval code: 2027-01-07-7b2468f159ca2118
+  Approval code: 2027-01-07-c51db24cf392c652
 
   """
 
 test "the preview shows the repairs, the moves, the packs and the downloads" with scenarios {
   with_game(() => {
     expect run_preview_command() == CommandResult { stdout: expected_preview }
+  })
+}
+
+test "the budget, the pack cost and the span each hold back optional moves" with scenarios {
+  with_game(() => {
+    shown =
+      run_preview_command("--limit 1kB " + each("--budget 1224", "--pack-cost 2kB", "--days 200"))
+    expect shown.stdout.contains("font ") and not shown.stdout.contains("  rules ")
   })
 }
 

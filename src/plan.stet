@@ -22,6 +22,7 @@ pub type Plan {
 
 pub fn propose(take game: Game, forecast: Forecast, policy: Policy) -> Plan {
   claim if succeeds { identical(result.game, old game) }
+  claim if succeeds and policy.budget is some(budget) { result.download <= budget }
 
   refuse_if_impossible(game)
   packs = arrange.arrange(game, forecast, policy)
@@ -33,6 +34,12 @@ pub fn propose(take game: Game, forecast: Forecast, policy: Policy) -> Plan {
   }
 
   download = rules.download_size(game.packs, packs)
+  if policy.budget is some(budget) and download > budget {
+    fail Refusal(
+      "the repairs that the rules require take {download.with_commas()} bytes, which is over the budget"
+    )
+  }
+
   later = forecast.later_downloads(game, packs)
   later_if_unchanged = forecast.later_downloads(game, game.packs)
   is_repair = not rules.find_faults(game, game.packs).is_empty()

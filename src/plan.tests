@@ -1,8 +1,8 @@
 import ./game { Contents, Files, Level }
 import ./samples { add_edits, game_of, packs_of, today }
 
-fn plan_for(game: Game, pack_cost: Size = 10) -> Plan {
-  propose(game, Forecast(today(), 365), Policy { pack_cost })
+fn plan_for(game: Game, pack_cost: Size = 10, budget: Size? = none) -> Plan {
+  propose(game, Forecast(today(), 365), Policy { pack_cost, budget })
 }
 
 test "packs that keep the rules and never change are left alone" {
@@ -96,6 +96,17 @@ test "a misplaced asset joins a pack that's being rebuilt anyway" {
     == packs_of("a: p=60 tree=5; permanent.1: q=60; winter: winter/snow=1; b: sky=1")
 }
 
+test "a budget is spent on repairs, and then where each byte gains the most" {
+  var game = game_of("a: rock=58 p=2; b: sky=48 q=2; winter: tree=7")
+  add_edits(edit game, "p", [1, 2, 3])
+  add_edits(edit game, "q", [4, 5, 6, 7, 8])
+  downloads = [117, 116, 57, 56, 7].map(budget => plan_for(game, budget: Size(budget)).download)
+  expect downloads == [117, 57, 57, 7, 7]
+  expect plan_for(game, budget: 6) fails Refusal {
+    message: "the repairs that the rules require take 7 bytes, which is over the budget",
+  }
+}
+
 type Small = Int where 0 <= it <= 40
 type Day = Int where 0 <= it <= 6
 type Use = town | rink | meadow | rink_and_meadow | town_and_rink | fair | unlisted
@@ -184,4 +195,7 @@ test "every game that can keep the rules gets a plan that does" (
   }
 
   expect plan.download == download
+
+  // With nothing to repair, any budget can be met.
+  _ = plan_for(Game { ..game, packs: plan.packs }, pack_cost, budget: Size(slack))
 }
