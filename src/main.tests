@@ -69,6 +69,9 @@ const expected_preview = """
     permanent.1  -       new            1     20           60
     winter       winter  changed        1    300            0
 
+  Notes
+    Days with edits that the estimate replays: 3
+
   Downloads
     Download now, for all new or changed packs         1,225 bytes  1.2 kB
     Estimate for the next 365 days, without the moves  2,760 bytes  2.8 kB

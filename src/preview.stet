@@ -11,6 +11,7 @@ pub fn describe(plan: Plan, forecast: Forecast) -> Text {
     section("Repairs that the rules require", repairs(plan.game), []),
     section("Moves", moves(plan, forecast), [:left, :left, :left, :right]),
     section("Packs", packs(plan, forecast), [:left, :left, :left, :right, :right, :right]),
+    section("Notes", notes(plan, forecast).map(note => [note]), []),
     section("Downloads", downloads(plan, forecast), [:left, :right, :right]),
   ]
 
@@ -83,6 +84,48 @@ fn packs(plan: Plan, forecast: Forecast) -> List<List<Text>> {
   }
 
   rows
+}
+
+// Says what the estimate rests on, and points out what may be a mistake in the studio's lists.
+fn notes(plan: Plan, forecast: Forecast) -> List<Text> {
+  game = plan.game
+  paths = game.packs.map((_, files) => files.keys()).flat_map(some_paths => some_paths)
+  known = Set.of(paths)
+  edits = game.history.filter((path, _) => known.has(path)).values().flat_map(dates => dates)
+  var lines: List<Text> = [
+    "Days with edits that the estimate replays: {forecast.count_updates(edits)}",
+  ]
+  add_note(
+    edit lines,
+    "Files that no level lists, left in their packs",
+    paths.filter(path => not game.needs.has(path)),
+  )
+  add_note(
+    edit lines,
+    "Assets whose seasons are over, kept all the same",
+    game.needs.keys()
+      .filter(path => last_needed(game, path) is some(last) and last < forecast.today),
+  )
+  add_note(
+    edit lines,
+    "Assets in the history that are in no pack, ignored",
+    game.history.keys().filter(path => not known.has(path)),
+  )
+  for season in game.seasons {
+    for name in season.packs {
+      if not plan.packs.has(name) {
+        lines.push("Pack {name} goes away, so take it out of season {season.name} after staging")
+      }
+    }
+  }
+
+  lines
+}
+
+fn add_note(edit lines: List<Text>, label: Str, paths: [Text]) {
+  if paths.first() is some(first) {
+    lines.push("{label}: {paths.size.with_commas()}, such as {first}")
+  }
 }
 
 fn downloads(plan: Plan, forecast: Forecast) -> List<List<Text>> {

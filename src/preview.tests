@@ -1,0 +1,37 @@
+import time
+import ./arrange { Policy }
+import ./samples { add_edits, date, game_of, today }
+
+fn preview_of(game: Game, on: time.Date = today()) -> Text {
+  forecast = Forecast(on, 365)
+  describe(plan.propose(game, forecast, Policy { pack_cost: 1 }), forecast)
+}
+
+test "the notes point out what may be mistakes" {
+  var game = game_of("a: tree=1 spare/x=1 spare/y=1 winter/snow=1; frost: rock=1")
+  game.seasons[0].packs.push("frost")
+  add_edits(edit game, "base/tree", [300])
+  expect preview_of(game, on: date("2027-02-01")).contains("""
+    Notes
+      Days with edits that the estimate replays: 0
+      Files that no level lists, left in their packs: 2, such as spare/x
+      Assets whose seasons are over, kept all the same: 1, such as winter/snow
+      Assets in the history that are in no pack, ignored: 1, such as base/tree
+      Pack frost goes away, so take it out of season winter after staging
+    """)
+}
+
+test "a repair that saves nothing is shown as a cost" {
+  words = preview_of(game_of("a: p=60 q=60; b: q=60")).words().list().join(" ")
+  expect words.contains("pack a is over the size limit asset q is in more than one pack")
+  expect words.contains("q a b 60 stable") and words.ends_with("Estimated net cost 60 bytes")
+}
+
+test "a move says when its asset expires" {
+  shown = preview_of(game_of("a: tree=80 winter/snow=5 spring/egg=5"))
+  expect shown.contains("winter/snow  a     winter.1      5  stable, expires after 2027-01-31")
+}
+
+test "a name can't send escape codes to the terminal" {
+  expect not preview_of(game_of("a\u{1b}[2J: p\u{1b}=60 q\u{1b}=60 spare/\u{1b}=1")).has(0x1b)
+}
