@@ -12,7 +12,7 @@ pub data Approval { planned_on: Date, fingerprint: Text }
 const fingerprint_digits = 16
 
 // Covers every file's contents, its pack before and after, and each pack's season.
-pub fn Approval.of(plan: Plan, planned_on: Date) -> Approval {
+pub fn Approval.of(plan: Plan) -> Approval {
   var hash = sha256.Sha256.new()
   for name in plan.pack_names() {  // They're sorted, so the search's order doesn't matter.
     hash.add(json.encode((name, plan.game.season_of(name))))
@@ -21,10 +21,13 @@ pub fn Approval.of(plan: Plan, planned_on: Date) -> Approval {
   }
 
   digest = hash.digest()
-  Approval { planned_on, fingerprint: codec.hex(digest[..fingerprint_digits / 2]) }
+  Approval {
+    planned_on: plan.forecast.today,
+    fingerprint: codec.hex(digest[..fingerprint_digits / 2]),
+  }
 }
 
-pub fn Approval.covers(self, plan: Plan) -> Bool { self == Approval.of(plan, @planned_on) }
+pub fn Approval.covers(self, plan: Plan) -> Bool { self == Approval.of(plan) }
 
 Approval is Shown {
   fn text(self) -> Text { "{@planned_on}-{@fingerprint}" }

@@ -9,29 +9,55 @@ import ./game { Files, Game, Packs, Season }
 pub type Span = Int where 1 <= it <= 3660
 
 // A day in the forecast is a count of days after today, from 1 to `span`.
-pub type Forecast { pub readonly today: Date, pub readonly span: Span }
+pub type Forecast {
+  pub readonly today: Date,
+  pub readonly span: Span,
+  surprises: Map<Text, List<Size>> = Map(),  // edits expected of files that haven't had any
+}
 
-pub fn Forecast.new(today: Date, span: Span) -> Forecast { Forecast { today, span } }
+// A replay alone would promise that files with no edits never get one, and so overstate savings.
+// They can expect about as many as there were files edited just once (the Good-Turing estimate).
+// So each such edit is also charged to the next unedited file, in order of their paths.
+pub fn Forecast.new(game: Game, today: Date, span: Span) -> Forecast {
+  var forecast = Forecast { today, span }, one_offs = List<Size>()
+  for path in Set.of(game.paths()).into_list().sorted() {
+    days = forecast.edit_days(game, path)
+    if days.size == 1 {
+      one_offs.append(days)
+    } else if days.is_empty() and not one_offs.is_empty() {
+      forecast.surprises[path] = replace(edit one_offs, [])
+    }
+  }
+
+  forecast
+}
 
 // Files that are downloaded together, and the days on which that's expected.
 pub type Load {
-  pub readonly days: BitSet = BitSet.new(),
-  pub readonly shares: List<Share> = [],  // one for each day on which some of the files expire
+  pub readonly known_days: BitSet = BitSet.new(),  // those that their own edits and expiry cause
+  days: BitSet = BitSet.new(),  // those and the surprises
+  shares: List<Share> = [],  // one for each day on which some of the files expire
 }
 
 // `until` is the first day on which these bytes are no longer in their pack.
-pub data Share { until: Size, size: Int }
+data Share { until: Size, size: Int }
 
 pub fn Load.empty() -> Load { Load {} }
 
 pub fn Load.size(self) -> Int { @shares.sum(share => share.size) }
 
 // Returns how many bytes players are expected to download.
-pub fn Load.cost(self) -> Int {
-  @shares.sum(share => share.size * @days.count_in(0, share.until))
+pub fn Load.cost(self) -> Int { @cost_of(@days) }
+
+// Leaves out the surprises, which a search could dodge only because it can see where they were put.
+pub fn Load.known_cost(self) -> Int { @cost_of(@known_days) }
+
+fn Load.cost_of(self, days: BitSet) -> Int {
+  @shares.sum(share => share.size * days.count_in(0, share.until))
 }
 
 pub fn Load.add(edit self, other: Load) {
+  @known_days.add_all(other.known_days)
   @days.add_all(other.days)
   for added in other.shares {
     if edit @shares.first_where(share => share.until == added.until) is some(share) {
@@ -48,9 +74,10 @@ fn Forecast.replay_day(self, edited: Date) -> Size? {
   if 1 <= day <= @span { day } else { none }
 }
 
-// Returns how many different days these edits are replayed on.
-pub fn Forecast.count_updates(self, dates: [Date]) -> Int {
-  Set.of(dates.filter_map(date => @replay_day(date))).size
+// Returns the days on which a file's own edits are replayed, each of them once.
+pub fn Forecast.edit_days(self, game: Game, path: Str) -> List<Size> {
+  dates = game.history.get(path) else return []
+  Set.of(dates.filter_map(date => @replay_day(date))).into_list()
 }
 
 // Returns the last date on which a level needs the asset, if only seasonal levels do.
@@ -61,22 +88,6 @@ pub fn last_needed(game: Game, path: Str) -> Date? {
     .filter(season => levels.any(level => level.seasons.has(season.name)))
     .flat_map(season => season.dates.map(period => period.to))
     .max()
-}
-
-// Returns the days on which a file changes its pack, and the day on which it leaves.
-fn Forecast.changes(self, game: Game, path: Str) -> (List<Size>, Size) {
-  var days = List<Size>(), until: Size = @span + 1
-  if last_needed(game, path) is some(last) {
-    if last < @today { return ([], until) }  // It's dead weight, which nobody will edit.
-    until = min(until, time.days_between(@today, last) + 1)
-    if until <= @span { days.push(until) }
-  }
-
-  if game.history.get(path) is some(dates) {
-    days.append(dates.filter_map(date => @replay_day(date)).filter(day => day < until))
-  }
-
-  (days, until)
 }
 
 // Nobody fetches a seasonal pack out of season, so a change to one waits for its next opening.
@@ -91,13 +102,27 @@ fn Forecast.next_open_day(self, season: Season, day: Size) -> Size? {
 
 // Returns what a file adds to a pack of the named season, or to a permanent pack.
 pub fn Forecast.file_load(self, game: Game, path: Str, size: Size, season_name: Text?) -> Load {
-  (changes, until) = @changes(game, path)
-  days = match game.seasons.first_where(season => season.name == season_name) {
-    some(season) => changes.filter_map(day => @next_open_day(season, day))
-    none => changes
+  var until: Size = @span + 1
+  if last_needed(game, path) is some(last) {
+    // A file whose seasons are over is dead weight, which nobody will edit.
+    if last < @today { return Load { shares: [Share { until, size }] } }
+    until = min(until, time.days_between(@today, last) + 1)
   }
 
-  Load { days: BitSet.of(days), shares: [Share { until, size }] }
+  season = game.seasons.first_where(season => season.name == season_name)
+  var known = @edit_days(game, path).filter(day => day < until)
+  if until <= @span { known.push(until) }
+  surprises = (@surprises.get(path) else []).filter(day => day < until)
+  Load {
+    known_days: @download_days(season, known),
+    days: @download_days(season, known + surprises),
+    shares: [Share { until, size }],
+  }
+}
+
+fn Forecast.download_days(self, pack_season: read Season?, changes: [Size]) -> BitSet {
+  season = pack_season else return BitSet.of(changes)
+  BitSet.of(changes.filter_map(day => @next_open_day(season, day)))
 }
 
 pub fn Forecast.pack_load(self, game: Game, name: Str, files: Files) -> Load {

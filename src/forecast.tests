@@ -2,10 +2,12 @@ import ./game { Contents, Level, Period }
 import ./samples { add_edits, date, days_from_today, game_of, packs_of, today }
 
 // Winter's last day is day 24 of this forecast, and spring runs from day 84 to day 113.
-fn later(game: Game) -> Int { Forecast(today(), 365).later_downloads(game, game.packs) }
+fn later(game: Game) -> Int {
+  Forecast(game, today(), 365).later_downloads(game, game.packs)
+}
 
 test "each day with an edit costs the whole pack once" {
-  var game = game_of("a: tree=1 rock=10; b: sky=100")
+  var game = game_of("a: tree=1 rock=10; b: air=100")
   expect later(game) == 0
   add_edits(edit game, "tree", [9, 5, 5])
   add_edits(edit game, "rock", [5])
@@ -42,6 +44,13 @@ test "a file whose season is over is dead weight" {
   add_edits(edit game, "winter/snow", [3])
   add_edits(edit game, "tree", [4])
   expect later(game) == 11
+}
+
+test "a one-off edit is also expected of the next file that has had none" {
+  var game = game_of("a: p=1; b: q=10; c: r=100; d: s=1000")
+  add_edits(edit game, "p", [5, 5])
+  add_edits(edit game, "q", [6, 7])
+  expect later(game) == 1 + 20 + 100
 }
 
 type Offset = Int where -3 <= it <= 12
@@ -109,6 +118,10 @@ test "matches a day-by-day model" (
     game.needs[path] = [Level { name: "level", seasons }]
   }
 
-  load = Forecast(today(), 10).pack_load(game, if is_winter_pack { "winter" } else { "a" }, pack)
+  load =
+    Forecast(game, today(), 10).pack_load(game, if is_winter_pack { "winter" } else { "a" }, pack)
+
+  // The files aren't in the game's packs, so none is a surprise.
+  expect load.known_cost() == load.cost()
   expect load.cost() == played_out(files, winter_days, [spring_day], is_winter_pack)
 }

@@ -39,6 +39,9 @@ pub const permanent_prefix = "permanent"
 
 pub fn total_size(files: Files) -> Int { files.map((_, contents) => contents.size).sum() }
 
+// Returns the path of every file in every pack.
+pub fn Game.paths(self) -> List<Text> { @packs.map((_, files) => files.keys()).join([]) }
+
 // A season owns the packs that it lists, and those named after it, as in "winter" or "winter.2".
 pub fn Season.owns(self, pack: Str) -> Bool {
   @packs.any(listed => listed == pack) or pack.cut('.').0.equals_no_case_ascii(@name)

@@ -58,8 +58,10 @@ data Cut { order: List<Size>, at: Size, saving: Int }
 fn best_cut(items: [Group], members: [Size]) -> Cut? {
   orders: List<List<Size>> = [
     copy members,
-    members.sorted_by(at => (items[at].load.days.count(), items[at].load.days.key())),
-    members.sorted_by(at => (items[at].load.days.last() else 0, items[at].load.days.key())),
+    members.sorted_by(at => (items[at].load.known_days.count(), items[at].load.known_days.key())),
+    members.sorted_by(
+      at => (items[at].load.known_days.last() else 0, items[at].load.known_days.key())
+    ),
   ]
 
   var best: Cut? = none
@@ -80,7 +82,7 @@ fn running_costs(items: [Group], order: [Size]) -> List<Int> {
   var load = Load.empty(), costs: List<Int> = [0]
   for at in order {
     load.add(items[at].load)
-    costs.push(load.cost())
+    costs.push(load.known_cost())
   }
 
   costs

@@ -8,7 +8,7 @@ import time { Date }
 import ./approval { Approval }
 import ./arrange { Policy }
 import ./disk
-import ./forecast { Forecast, Span }
+import ./forecast { Span }
 import ./game { Refusal }
 import ./inputs
 import ./plan { Plan }
@@ -79,7 +79,7 @@ fn read_list<T: Owned, E: Shown>(path: Path, name: Str, parse: fn(Str) -> T fail
   parse(text) catch e { fail Refusal("{name}: {e}") }
 }
 
-fn make_plan(options: Options, top: io.Folder, forecast: Forecast) -> Plan {
+fn make_plan(options: Options, top: io.Folder, today: Date) -> Plan {
   needs = read_list(options.levels.path(), options.levels.text(), inputs.parse_levels)
   changes = read_list(options.history.path(), options.history.text(), inputs.parse_history)
   seasons = read_list(options.seasons.path(), options.seasons.text(), inputs.parse_seasons)
@@ -89,15 +89,12 @@ fn make_plan(options: Options, top: io.Folder, forecast: Forecast) -> Plan {
     budget: options.budget?.bytes,
   }
 
-  plan.propose(game, forecast, policy)
+  plan.propose(game, today, options.days, policy)
 }
 
 fn run_preview(options: Options, today: Date) {
-  forecast = Forecast(today, options.days)
-  proposed = make_plan(options, io.Folder.open_to_read(options.packs.path()), forecast)
-  io.write_stdout(
-    "{preview.describe(proposed, forecast)}\nApproval code: {Approval.of(proposed, today)}\n"
-  )
+  proposed = make_plan(options, io.Folder.open_to_read(options.packs.path()), today)
+  io.write_stdout("{preview.describe(proposed)}\nApproval code: {Approval.of(proposed)}\n")
 }
 
 fn run_stage(options: Options, asked: Stage) {
@@ -106,7 +103,7 @@ fn run_stage(options: Options, asked: Stage) {
   if io.exists(out) { fail Refusal("{asked.out} already exists") }
 
   top = io.Folder.open_to_read(packs)
-  proposed = make_plan(options, top, Forecast(asked.approve.planned_on, options.days))
+  proposed = make_plan(options, top, asked.approve.planned_on)
   if not asked.approve.covers(proposed) {
     fail Refusal(
       "that code isn't for this plan: a file or an option differs from the preview's, so preview again"

@@ -1,6 +1,7 @@
 // A plan is the only thing that's previewed or staged, and only this module can make one.
+import time { Date }
 import ./arrange { Policy }
-import ./forecast { Forecast }
+import ./forecast { Forecast, Span }
 import ./game { Game, Packs, Refusal, total_size }
 import ./rules
 
@@ -8,6 +9,7 @@ pub type Plan {
   pub readonly game: Game,
   pub readonly packs: Packs,
   pub readonly download: Int,
+  pub readonly forecast: Forecast,
   pub readonly later: Int,  // estimated downloads with these packs
   pub readonly later_if_unchanged: Int,
 }
@@ -20,11 +22,12 @@ pub type Plan {
     @packs == @game.packs or @download + @later < @later_if_unchanged
   }
 
-pub fn propose(take game: Game, forecast: Forecast, policy: Policy) -> Plan {
+pub fn propose(take game: Game, today: Date, span: Span, policy: Policy) -> Plan {
   claim if succeeds { identical(result.game, old game) }
   claim if succeeds and policy.budget is some(budget) { result.download <= budget }
 
   refuse_if_impossible(game)
+  forecast = Forecast(game, today, span)
   packs = arrange.arrange(game, forecast, policy)
   is_sound = rules.find_faults(game, packs).is_empty()
     and rules.has_all_files(game.packs, packs)
@@ -47,7 +50,7 @@ pub fn propose(take game: Game, forecast: Forecast, policy: Policy) -> Plan {
     panic("the search proposed moves that don't pay for themselves")
   }
 
-  Plan { game, packs, download, later, later_if_unchanged }
+  Plan { game, packs, download, forecast, later, later_if_unchanged }
 }
 
 fn refuse_if_impossible(game: Game) {

@@ -2,7 +2,7 @@ import ./game { Contents, Files, Level }
 import ./samples { add_edits, game_of, packs_of, today }
 
 fn plan_for(game: Game, pack_cost: Size = 10, budget: Size? = none) -> Plan {
-  propose(game, Forecast(today(), 365), Policy { pack_cost, budget })
+  propose(game, today(), 365, Policy { pack_cost, budget })
 }
 
 test "packs that keep the rules and never change are left alone" {
@@ -54,6 +54,12 @@ test "a busy file leaves a stable pack once that pays for itself" {
   plan = plan_for(game)
   expect plan.packs == packs_of("a: rock=40 tree=40; permanent.1: rules=2; b: sky=50")
   expect (plan.download, plan.later, plan.later_if_unchanged) == (82, 4, 164)
+}
+
+test "files that were each edited once aren't taken for busy ones" {
+  var game = game_of("a: p=1 q=30 r=1 s=30 t=1 u=30")
+  for day, path in ["p", "r", "t"] { add_edits(edit game, path, [day + 1]) }
+  expect plan_for(game).packs == game.packs
 }
 
 test "a new pack has to save more than its cost" {

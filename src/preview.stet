@@ -6,13 +6,13 @@ import ./game { Files, Game, total_size }
 import ./plan { Plan }
 import ./rules
 
-pub fn describe(plan: Plan, forecast: Forecast) -> Text {
+pub fn describe(plan: Plan) -> Text {
   sections = [
     section("Repairs that the rules require", repairs(plan.game), []),
-    section("Moves", moves(plan, forecast), [:left, :left, :left, :right]),
-    section("Packs", packs(plan, forecast), [:left, :left, :left, :right, :right, :right]),
-    section("Notes", notes(plan, forecast).map(note => [note]), []),
-    section("Downloads", downloads(plan, forecast), [:left, :right, :right]),
+    section("Moves", moves(plan), [:left, :left, :left, :right]),
+    section("Packs", packs(plan), [:left, :left, :left, :right, :right, :right]),
+    section("Notes", notes(plan).map(note => [note]), []),
+    section("Downloads", downloads(plan), [:left, :right, :right]),
   ]
 
   sections.filter(text => not text.is_empty()).join("\n")
@@ -36,7 +36,7 @@ fn repairs(game: Game) -> List<List<Text>> {
 }
 
 // Lists each asset that leaves a pack, including the spare copies of duplicates.
-fn moves(plan: Plan, forecast: Forecast) -> List<List<Text>> {
+fn moves(plan: Plan) -> List<List<Text>> {
   var homes = Map<Text, Text>()
   for name, files in plan.packs {
     for path, _ in files {
@@ -53,7 +53,7 @@ fn moves(plan: Plan, forecast: Forecast) -> List<List<Text>> {
           name,
           home,
           contents.size.with_commas(),
-          outlook(plan.game, forecast, path),
+          outlook(plan.game, plan.forecast, path),
         ])
       }
     }
@@ -63,13 +63,13 @@ fn moves(plan: Plan, forecast: Forecast) -> List<List<Text>> {
 }
 
 fn outlook(game: Game, forecast: Forecast, path: Str) -> Text {
-  edits = if game.history.get(path) is some(dates) { forecast.count_updates(dates) } else { 0 }
+  edits = forecast.edit_days(game, path).size
   pace = if edits == 0 { "stable" } else { edits.with_noun("edit", "edits") }
   last = last_needed(game, path) else return pace
   if last < forecast.today { "expired after {last}" } else { "{pace}, expires after {last}" }
 }
 
-fn packs(plan: Plan, forecast: Forecast) -> List<List<Text>> {
+fn packs(plan: Plan) -> List<List<Text>> {
   var rows: List<List<Text>> = [["Pack", "Season", "Status", "Files", "Bytes", "Later bytes"]]
   for name in plan.pack_names() {
     files = plan.packs.get(name) else Files()
@@ -79,7 +79,7 @@ fn packs(plan: Plan, forecast: Forecast) -> List<List<Text>> {
       plan.status(name).name,
       files.size.with_commas(),
       total_size(files).with_commas(),
-      forecast.pack_load(plan.game, name, files).cost().with_commas(),
+      plan.forecast.pack_load(plan.game, name, files).cost().with_commas(),
     ])
   }
 
@@ -87,14 +87,13 @@ fn packs(plan: Plan, forecast: Forecast) -> List<List<Text>> {
 }
 
 // Says what the estimate rests on, and points out what may be a mistake in the studio's lists.
-fn notes(plan: Plan, forecast: Forecast) -> List<Text> {
+fn notes(plan: Plan) -> List<Text> {
   game = plan.game
-  paths = game.packs.map((_, files) => files.keys()).flat_map(some_paths => some_paths)
+  forecast = plan.forecast
+  paths = game.paths()
   known = Set.of(paths)
-  edits = game.history.filter((path, _) => known.has(path)).values().flat_map(dates => dates)
-  var lines: List<Text> = [
-    "Days with edits that the estimate replays: {forecast.count_updates(edits)}",
-  ]
+  edit_days = Set.of(paths.flat_map(path => forecast.edit_days(game, path)))
+  var lines: List<Text> = ["Days with edits that the estimate replays: {edit_days.size}"]
   add_note(
     edit lines,
     "Files that no level lists, left in their packs",
@@ -128,13 +127,13 @@ fn add_note(edit lines: List<Text>, label: Str, paths: [Text]) {
   }
 }
 
-fn downloads(plan: Plan, forecast: Forecast) -> List<List<Text>> {
+fn downloads(plan: Plan) -> List<List<Text>> {
   saving = plan.later_if_unchanged - plan.later
   net = saving - plan.download
   [
     amount("Download now, for all new or changed packs", plan.download),
     amount(
-      "Estimate for the next {forecast.span.with_noun("day", "days")}, without the moves",
+      "Estimate for the next {plan.forecast.span.with_noun("day", "days")}, without the moves",
       plan.later_if_unchanged,
     ),
     amount("Estimate with the moves", plan.later),

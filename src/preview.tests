@@ -3,8 +3,7 @@ import ./arrange { Policy }
 import ./samples { add_edits, date, game_of, today }
 
 fn preview_of(game: Game, on: time.Date = today()) -> Text {
-  forecast = Forecast(on, 365)
-  describe(plan.propose(game, forecast, Policy { pack_cost: 1 }), forecast)
+  describe(plan.propose(game, on, 365, Policy { pack_cost: 1 }))
 }
 
 test "the notes point out what may be mistakes" {
