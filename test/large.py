@@ -1,0 +1,121 @@
+#!/usr/bin/env python3
+"""Runs the built program on a generated game, and checks the staged folders themselves.
+
+By hand, it takes the numbers of files and of packs as arguments.
+"""
+import datetime
+import json
+import os
+import pathlib
+import random
+import re
+import subprocess
+import sys
+import time
+
+file_count, pack_count = map(int, sys.argv[1:]) if sys.argv[1:] else (10_000, 40)
+rng = random.Random(1)
+today = datetime.date(2027, 1, 7)
+limit = file_count * 1200 // 40
+seasons = {"spring": ("2027-04-01", "2027-04-30"), "winter": ("2026-12-01", "2027-01-31")}
+
+
+def make_game():
+    """Returns each asset's levels, and its chance of an edit in any week."""
+    needs, chances = {}, {}
+    for number in range(file_count):
+        path = f"folder{number % 97}/asset{number}"
+        season = rng.choice([None] * 18 + list(seasons))
+        needs[path] = [season] if season else [f"level{rng.randrange(200)}" for _ in range(3)]
+        chances[path] = rng.choices([0, 0.01, 0.1, 0.6], [85, 10, 4, 1])[0]
+        packs = {f"pack{rng.randrange(pack_count)}"}
+        if number % 1000 == 0:
+            packs.add(rng.choice(["pack0", "winter"]))
+        contents = rng.randbytes(rng.randrange(2000))
+        for pack in packs:
+            file = pathlib.Path("packs", pack, path)
+            file.parent.mkdir(parents=True, exist_ok=True)
+            file.write_bytes(contents)
+    return needs, chances
+
+
+def year_of_updates(chances):
+    return [{path for path, chance in chances.items() if rng.random() < chance} for _ in range(52)]
+
+
+def write_lists(needs, updates):
+    rows = [f"{level},{path}\n" for path, levels in needs.items() for level in levels]
+    pathlib.Path("levels.csv").write_text("level,asset\n" + "".join(rows))
+    rows = [
+        f"{today - datetime.timedelta(weeks=week)},{path}\n"
+        for week, paths in enumerate(updates)
+        for path in sorted(paths)
+    ]
+    pathlib.Path("history.csv").write_text("date,asset\n" + "".join(rows))
+    entries = [
+        {"name": name, "dates": [{"from": first, "to": last}], "levels": [name]}
+        for name, (first, last) in seasons.items()
+    ]
+    pathlib.Path("seasons.json").write_text(json.dumps(entries))
+
+
+def run(command, *arguments):
+    lists = "--levels levels.csv --history history.csv --seasons seasons.json".split()
+    line = [os.environ["PROGRAM"], command, "--packs", "packs", "--limit", str(limit), *lists]
+    started = time.monotonic()
+    output = subprocess.run([*line, *arguments], check=True, stdout=subprocess.PIPE, text=True)
+    print(f"{command} took {time.monotonic() - started:.1f} s")
+    return output.stdout
+
+
+def read_packs(top):
+    return {
+        pack.name: {
+            str(file.relative_to(pack)): file.read_bytes()
+            for file in pack.rglob("*")
+            if file.is_file()
+        }
+        for pack in pathlib.Path(top).iterdir()
+    }
+
+
+def size_of(files):
+    return sum(map(len, files.values()))
+
+
+def cost_of(packs, updates):
+    return sum(
+        size_of(files) * sum(not paths.isdisjoint(files) for paths in updates)
+        for files in packs.values()
+    )
+
+
+needs, chances = make_game()
+write_lists(needs, year_of_updates(chances))
+before = read_packs("packs")
+preview = run("preview", "--today", str(today))
+run("stage", "--approve", preview.split()[-1], "--out", "out")
+after = read_packs("out/packs")
+
+assert read_packs("packs") == before
+staged = sorted(file for files in after.values() for file in files.items())
+assert staged == sorted({file for files in before.values() for file in files.items()})
+for name, files in after.items():
+    assert size_of(files) <= limit, name
+    season = name.split(".")[0]
+    if season in seasons:
+        assert all(needs[path] == [season] for path in files), name
+
+download = sum(size_of(files) for name, files in after.items() if before.get(name) != files)
+assert re.search(r"Download now\D*([\d,]+) bytes", preview)[1] == f"{download:,}"
+assert json.loads(pathlib.Path("out/manifest.json").read_text())["download_bytes"] == download
+
+# The moves have to pay, about as well as was estimated, in a year that the program didn't see.
+next_year = year_of_updates(chances)
+without, with_moves = cost_of(before, next_year), cost_of(after, next_year)
+print(preview[preview.index("Downloads\n"):])
+print(f"{len(before)} packs became {len(after)}")
+print(f"another year costs {without:,} bytes without the moves, and {with_moves:,} with them")
+estimate = int(re.search(r"later saving\D*([\d,]+) bytes", preview)[1].replace(",", ""))
+assert without - with_moves > download
+assert abs(without - with_moves - estimate) < 0.15 * without
