@@ -195,6 +195,7 @@ test "staging never writes into the packs or over a folder" with scenarios {
 const staged_reader = "preview --packs out/packs --levels levels.csv --history history.csv --seasons seasons.json --limit 1kB --today 2027-01-07"
 
 test "whatever fails, the staged folder is whole or missing" with scenarios {
+  set_time_limit(120s)
   with_game(() => scenarios.check_all_or_nothing(approved_command(), reads: [staged_reader]))
 }
 

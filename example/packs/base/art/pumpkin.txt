@@ -1,0 +1,20 @@
+A stand-in for pumpkin..
+A stand-in for pumpkin..
+A stand-in for pumpkin..
+A stand-in for pumpkin..
+A stand-in for pumpkin..
+A stand-in for pumpkin..
+A stand-in for pumpkin..
+A stand-in for pumpkin..
+A stand-in for pumpkin..
+A stand-in for pumpkin..
+A stand-in for pumpkin..
+A stand-in for pumpkin..
+A stand-in for pumpkin..
+A stand-in for pumpkin..
+A stand-in for pumpkin..
+A stand-in for pumpkin..
+A stand-in for pumpkin..
+A stand-in for pumpkin..
+A stand-in for pumpkin..
+A stand-in for pumpkin..

@@ -1,0 +1,120 @@
+A stand-in for town.....
+A stand-in for town.....
+A stand-in for town.....
+A stand-in for town.....
+A stand-in for town.....
+A stand-in for town.....
+A stand-in for town.....
+A stand-in for town.....
+A stand-in for town.....
+A stand-in for town.....
+A stand-in for town.....
+A stand-in for town.....
+A stand-in for town.....
+A stand-in for town.....
+A stand-in for town.....
+A stand-in for town.....
+A stand-in for town.....
+A stand-in for town.....
+A stand-in for town.....
+A stand-in for town.....
+A stand-in for town.....
+A stand-in for town.....
+A stand-in for town.....
+A stand-in for town.....
+A stand-in for town.....
+A stand-in for town.....
+A stand-in for town.....
+A stand-in for town.....
+A stand-in for town.....
+A stand-in for town.....
+A stand-in for town.....
+A stand-in for town.....
+A stand-in for town.....
+A stand-in for town.....
+A stand-in for town.....
+A stand-in for town.....
+A stand-in for town.....
+A stand-in for town.....
+A stand-in for town.....
+A stand-in for town.....
+A stand-in for town.....
+A stand-in for town.....
+A stand-in for town.....
+A stand-in for town.....
+A stand-in for town.....
+A stand-in for town.....
+A stand-in for town.....
+A stand-in for town.....
+A stand-in for town.....
+A stand-in for town.....
+A stand-in for town.....
+A stand-in for town.....
+A stand-in for town.....
+A stand-in for town.....
+A stand-in for town.....
+A stand-in for town.....
+A stand-in for town.....
+A stand-in for town.....
+A stand-in for town.....
+A stand-in for town.....
+A stand-in for town.....
+A stand-in for town.....
+A stand-in for town.....
+A stand-in for town.....
+A stand-in for town.....
+A stand-in for town.....
+A stand-in for town.....
+A stand-in for town.....
+A stand-in for town.....
+A stand-in for town.....
+A stand-in for town.....
+A stand-in for town.....
+A stand-in for town.....
+A stand-in for town.....
+A stand-in for town.....
+A stand-in for town.....
+A stand-in for town.....
+A stand-in for town.....
+A stand-in for town.....
+A stand-in for town.....
+A stand-in for town.....
+A stand-in for town.....
+A stand-in for town.....
+A stand-in for town.....
+A stand-in for town.....
+A stand-in for town.....
+A stand-in for town.....
+A stand-in for town.....
+A stand-in for town.....
+A stand-in for town.....
+A stand-in for town.....
+A stand-in for town.....
+A stand-in for town.....
+A stand-in for town.....
+A stand-in for town.....
+A stand-in for town.....
+A stand-in for town.....
+A stand-in for town.....
+A stand-in for town.....
+A stand-in for town.....
+A stand-in for town.....
+A stand-in for town.....
+A stand-in for town.....
+A stand-in for town.....
+A stand-in for town.....
+A stand-in for town.....
+A stand-in for town.....
+A stand-in for town.....
+A stand-in for town.....
+A stand-in for town.....
+A stand-in for town.....
+A stand-in for town.....
+A stand-in for town.....
+A stand-in for town.....
+A stand-in for town.....
+A stand-in for town.....
+A stand-in for town.....
+A stand-in for town.....
+A stand-in for town.....
+A stand-in for town.....

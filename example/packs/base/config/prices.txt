@@ -1,0 +1,3 @@
+A stand-in for prices...
+A stand-in for prices...
+A stand-in for prices...

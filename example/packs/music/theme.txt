@@ -1,0 +1,80 @@
+A stand-in for theme....
+A stand-in for theme....
+A stand-in for theme....
+A stand-in for theme....
+A stand-in for theme....
+A stand-in for theme....
+A stand-in for theme....
+A stand-in for theme....
+A stand-in for theme....
+A stand-in for theme....
+A stand-in for theme....
+A stand-in for theme....
+A stand-in for theme....
+A stand-in for theme....
+A stand-in for theme....
+A stand-in for theme....
+A stand-in for theme....
+A stand-in for theme....
+A stand-in for theme....
+A stand-in for theme....
+A stand-in for theme....
+A stand-in for theme....
+A stand-in for theme....
+A stand-in for theme....
+A stand-in for theme....
+A stand-in for theme....
+A stand-in for theme....
+A stand-in for theme....
+A stand-in for theme....
+A stand-in for theme....
+A stand-in for theme....
+A stand-in for theme....
+A stand-in for theme....
+A stand-in for theme....
+A stand-in for theme....
+A stand-in for theme....
+A stand-in for theme....
+A stand-in for theme....
+A stand-in for theme....
+A stand-in for theme....
+A stand-in for theme....
+A stand-in for theme....
+A stand-in for theme....
+A stand-in for theme....
+A stand-in for theme....
+A stand-in for theme....
+A stand-in for theme....
+A stand-in for theme....
+A stand-in for theme....
+A stand-in for theme....
+A stand-in for theme....
+A stand-in for theme....
+A stand-in for theme....
+A stand-in for theme....
+A stand-in for theme....
+A stand-in for theme....
+A stand-in for theme....
+A stand-in for theme....
+A stand-in for theme....
+A stand-in for theme....
+A stand-in for theme....
+A stand-in for theme....
+A stand-in for theme....
+A stand-in for theme....
+A stand-in for theme....
+A stand-in for theme....
+A stand-in for theme....
+A stand-in for theme....
+A stand-in for theme....
+A stand-in for theme....
+A stand-in for theme....
+A stand-in for theme....
+A stand-in for theme....
+A stand-in for theme....
+A stand-in for theme....
+A stand-in for theme....
+A stand-in for theme....
+A stand-in for theme....
+A stand-in for theme....
+A stand-in for theme....

@@ -1,0 +1,4 @@
+A stand-in for font.....
+A stand-in for font.....
+A stand-in for font.....
+A stand-in for font.....

@@ -1,0 +1,30 @@
+A stand-in for snow.....
+A stand-in for snow.....
+A stand-in for snow.....
+A stand-in for snow.....
+A stand-in for snow.....
+A stand-in for snow.....
+A stand-in for snow.....
+A stand-in for snow.....
+A stand-in for snow.....
+A stand-in for snow.....
+A stand-in for snow.....
+A stand-in for snow.....
+A stand-in for snow.....
+A stand-in for snow.....
+A stand-in for snow.....
+A stand-in for snow.....
+A stand-in for snow.....
+A stand-in for snow.....
+A stand-in for snow.....
+A stand-in for snow.....
+A stand-in for snow.....
+A stand-in for snow.....
+A stand-in for snow.....
+A stand-in for snow.....
+A stand-in for snow.....
+A stand-in for snow.....
+A stand-in for snow.....
+A stand-in for snow.....
+A stand-in for snow.....
+A stand-in for snow.....

@@ -1,0 +1,37 @@
+#!/bin/sh
+# Runs the README's example, and then what only a real disk shows: modes, links and pipes.
+set -eu
+
+cp -R "$(dirname "$0")/../example/." .
+options="--packs packs --levels levels.csv --history history.csv --seasons seasons.json --limit 4kB"
+
+expect_refusal() {
+  message=$1
+  shift
+  code=0
+  "$PROGRAM" "$@" $options > out 2> err || code=$?
+  if [ "$code" != 1 ] || ! grep -qF -- "$message" err; then
+    echo "expected exit code 1 and '$message', but got $code: $(cat err)"
+    exit 1
+  fi
+}
+
+chmod +x packs/base/config/prices.txt
+"$PROGRAM" preview $options --today 2027-01-07 > preview
+grep -q 'Download now, for all new or changed packs  *4,425 bytes' preview
+approval=$(sed -n 's/^Approval code: //p' preview)
+
+"$PROGRAM" stage $options --approve "$approval" --out staged
+diff -r packs/music staged/packs/music
+cmp packs/base/art/pumpkin.txt staged/packs/halloween.1/art/pumpkin.txt
+cmp packs/winter/art/font.txt staged/packs/base/art/font.txt
+test -x staged/packs/permanent.1/config/prices.txt
+
+ln -s packs/base shortcut
+expect_refusal 'is inside the current packs' stage --approve "$approval" --out shortcut/staged
+
+ln -s ../../levels.csv packs/base/link
+expect_refusal 'packs/base/link is a link or a special file' preview
+rm packs/base/link
+mkfifo packs/base/pipe
+expect_refusal 'packs/base/pipe is a link or a special file' preview
