@@ -18,3 +18,28 @@
 6. What's staged is the arrangement that was approved, whole, or nothing.
 7. If the current packs already keep rules 1 to 3, moves are only proposed when they're estimated
    to save more than they cost.
+
+## Other rules
+- Contents are compared by size and SHA-256. A pack that's only renamed counts as new, and one that's
+  removed costs nothing. Sizes are those of the files, with no compression or headers.
+- A needed asset with identical copies in several packs keeps one, in the largest pack that needn't
+  be rebuilt. That's not always the cheapest repair. Copies that differ are refused.
+- When a pack is rebuilt, assets that only one season needs go to that season's packs. Those that
+  several seasons need go to permanent packs.
+- A rebuilt pack's name stays with the files that no level lists, or else with its largest part of
+  the same season. New packs are named `permanent.N` or `SEASON.N`.
+- One expiry alone doesn't move a file out of a permanent pack, since that would only bring the same
+  download forward.
+- A file over the limit is refused, as is a pack whose unlisted files are over it by themselves, and
+  a `--budget` that the repairs exceed.
+- A season's name has only letters, digits, `-` and `_`, and isn't `permanent`. Case is ignored when
+  a pack is named after it. A season that lists a level or a pack that doesn't exist is refused, as
+  is a pack that two seasons own.
+- A season's first and last days are both included, and it doesn't recur unless its dates say so.
+- Today is the date in UTC. Edits after it, and edits of files that are in no pack, are ignored.
+- Hidden names beside the pack folders are skipped, and other loose files there are refused. So are
+  links and special files in a pack, and a needed path that's a file in one pack and a folder in
+  another.
+- Staging never replaces a folder. It keeps executable files executable, but doesn't keep files'
+  times, or empty folders inside a pack.
+- An approval code doesn't expire. It plans from its preview's date.

@@ -1,3 +1,103 @@
 # repack
 
-Moves game assets among download packs, so that players' updates stay small.
+Players download a whole pack again whenever any file in it changes. `repack` proposes moves that
+separate frequently edited or expiring assets from stable ones, compares the download that they
+cause now with the estimated savings later, and stages the arrangement that you approve.
+
+## Try it
+
+Build it with `stet build`, and then preview the example game:
+
+    cd example
+    options="--packs packs --levels levels.csv --history history.csv --seasons seasons.json --limit 4kB"
+    ../tmp/main preview $options --today 2027-01-07
+
+It prints:
+
+    Repairs that the rules require
+      pack winter is seasonal, but has assets that are needed at other times
+
+    Moves
+      Asset              From    To           Bytes  Outlook
+      art/pumpkin.txt    base    halloween.1    500  2 edits, expires after 2027-11-05
+      config/prices.txt  base    permanent.1     75  5 edits
+      art/font.txt       winter  base           100  stable
+
+    Packs
+      Pack         Season     Status     Files  Bytes  Later bytes
+      base         -          changed        2  3,100            0
+      halloween.1  halloween  new            1    500          500
+      music        -          unchanged      1  2,000            0
+      permanent.1  -          new            1     75          375
+      winter       winter     changed        1    750            0
+
+    Notes
+      Days with edits that the estimate replays: 6
+
+    Downloads
+      Download now, for all new or changed packs          4,425 bytes   4.4 kB
+      Estimate for the next 365 days, without the moves  24,025 bytes  24.0 kB
+      Estimate with the moves                               875 bytes
+      Estimated later saving                             23,150 bytes  23.1 kB
+      Estimated net saving                               18,725 bytes  18.7 kB
+
+    Approval code: 2027-01-07-229adaf8804ee4d9
+
+To approve that, give the code to `stage`, with the same options:
+
+    ../tmp/main stage $options --approve 2027-01-07-229adaf8804ee4d9 --out ../tmp/staged
+
+The new folder has every pack under `packs/`, ready to build and to be the next run's `--packs`. Its
+`manifest.json` gives each pack's season, size and status: new, changed, unchanged or removed. If a
+file's contents or the plan has changed since the preview, the code is refused.
+
+It exits with 1 if it refuses an input or a file fails, and with 2 for a wrong command line.
+
+## What you give it
+
+| Option | What it is |
+|-|-|
+| `--packs` | A folder with a folder for each pack, as players have them now. An asset is named by its path inside its pack, such as `art/town.txt`. |
+| `--levels` | CSV with the columns `level` and `asset`. Files that no level lists stay in their packs. |
+| `--history` | CSV with the columns `date` and `asset`, and a row for each time that a change shipped. Each date counts as one update. |
+| `--seasons` | JSON like [example/seasons.json](example/seasons.json), or `[]`. A level that no season lists is permanent. A pack is seasonal if a season lists it in `packs`, or if it's named after one, as `winter` and `winter.2` are. |
+| `--limit` | The largest that a pack may be, such as `200MB` or `2GiB`. |
+| `--budget` | Optional: the most that players may have to download now. |
+| `--pack-cost` | Optional: what a new pack has to save. Lower it for more and smaller packs. By default it's 10% of the limit or 1% of the game, whichever is less. |
+| `--days` | Optional: how far to look back, and so ahead. By default it's 365. |
+
+## The estimate
+
+The estimate is for one player who takes every update, if the coming days repeat the edits of the
+days just past. A seasonal asset leaves its pack after its last listed day, and a change to a
+seasonal pack waits until its season is open. Since files with no history get edited too, each
+one-off edit is also charged to a neighboring file that has had none.
+
+It tends to be hopeful. On generated games, the saving in a fresh year fell short of it by up to 10%
+of the download without the moves, so doubt a saving that's smaller than that. The search is greedy,
+and may miss a better arrangement.
+
+## What's proved, and what's tested
+
+These rules are **checked on every run**, before anything is shown or staged. It's proved that the
+check matches the rules, and that no plan can skip it.
+
+- Every needed asset is in exactly one pack, and no pack is over the limit.
+- A permanent level never depends on a seasonal pack, nor a seasonal level on another season's.
+- The plan loses no file, alters none and makes none up.
+- Its download is within `--budget`.
+- If the current packs keep the first two rules, it either leaves them alone, or its estimated
+  saving is more than its download.
+
+These are **proved**:
+
+- A plan's download is exactly the total size of its new or changed packs.
+- Only staging writes files, and it only starts once the approval code has passed its check.
+
+These are **only tested**: reading the folders and lists, telling which season a pack belongs to,
+the estimate (against a day-by-day model), that the search finds a plan and a useful one, the
+approval code, and the text of the preview and the manifest. So is staging: that it copies the plan,
+stays out of the current packs, and leaves a whole folder or none after a crash or a power cut.
+
+On a game of 200,000 small files, a preview takes about 5 seconds and staging about 15. Both read
+every file, so large games take as long as the disk does.
