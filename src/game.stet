@@ -42,14 +42,35 @@ pub fn total_size(files: Files) -> Int { files.map((_, contents) => contents.siz
 // Returns the path of every file in every pack.
 pub fn Game.paths(self) -> List<Text> { @packs.map((_, files) => files.keys()).join([]) }
 
-// A season owns the packs that it lists, and those named after it, as in "winter" or "winter.2".
+// A season owns the packs that it lists, and those named after it, as in "winter" or "Winter.2".
+pub spec fn belongs_to(pack: Str, season_name: Str, listed: [Text]) -> Bool {
+  listed.any(name => name == pack) or is_named_after(pack.bytes, season_name.bytes)
+}
+
+spec fn is_named_after(pack: [u8], season: [u8]) -> Bool {
+  (pack.size == season.size or pack.get(season.size) == '.') and every at in 0..season.size {
+    pack[at] != '.' and pack[at].lower_ascii() == season[at].lower_ascii()
+  }
+}
+
 pub fn Season.owns(self, pack: Str) -> Bool {
+  claim result == belongs_to(pack, @name, @packs)
+
   @packs.any(listed => listed == pack) or pack.cut('.').0.equals_no_case_ascii(@name)
 }
 
 // Returns the name of the pack's season, or none if the pack is permanent.
 pub fn Game.season_of(self, pack: Str) -> Text? {
-  claim (result is none) == every season in @seasons { not season.owns(pack) }
+  claim is_season_of(self, pack, result)
 
   @seasons.first_where(season => season.owns(pack))?.name
+}
+
+pub spec fn is_season_of(game: Game, pack: Str, answer: Text?) -> Bool {
+  match answer {
+    some(name) => any season in game.seasons {
+      season.name == name and belongs_to(pack, season.name, season.packs)
+    }
+    none => every season in game.seasons { not belongs_to(pack, season.name, season.packs) }
+  }
 }

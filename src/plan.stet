@@ -2,7 +2,7 @@
 import time { Date }
 import ./arrange { Policy }
 import ./forecast { Forecast, Span }
-import ./game { Game, Packs, Refusal, total_size }
+import ./game { Game, Packs, Refusal, belongs_to, total_size }
 import ./rules
 
 pub type Plan {
@@ -89,5 +89,5 @@ pub fn Plan.status(self, pack: Str) -> Status {
 pub proof fn permanent_levels_need_no_seasonal_pack(plan: Plan, pack: Text, path: Text) {
   require plan.packs.has(pack) and plan.packs[pack].has(path) and plan.game.needs.has(path)
   require any level in plan.game.needs[path] { level.seasons.is_empty() }
-  claim every season in plan.game.seasons { not season.owns(pack) }
+  claim every season in plan.game.seasons { not belongs_to(pack, season.name, season.packs) }
 }

@@ -1,6 +1,6 @@
 // The rules for an arrangement, and its download. Each is stated as a spec function, and the code
 // that the program runs is proved to agree with it.
-import ./game { Contents, Files, Game, Level, Packs, total_size }
+import ./game { Contents, Files, Game, Level, Packs, belongs_to, total_size }
 
 pub spec fn has_each_asset_once(game: Game, packs: Packs) -> Bool {
   every path, _ in game.needs { packs.count((_, files) => files.has(path)) == 1 }
@@ -14,10 +14,14 @@ pub spec fn fits_limit(game: Game, packs: Packs) -> Bool {
 
 // A seasonal pack is only needed by levels that are available in that season and at no other time.
 pub spec fn respects_seasons(game: Game, packs: Packs) -> Bool {
-  every name, files in packs {
+  every name, files in packs { suits_its_season(game, name, files) }
+}
+
+spec fn suits_its_season(game: Game, pack: Str, files: Files) -> Bool {
+  every season in game.seasons {
     every path, _ in files {
-      if game.season_of(name) is some(season) and game.needs.get(path) is some(levels) {
-        every level in levels { level.seasons.size == 1 and level.seasons[0] == season }
+      if belongs_to(pack, season.name, season.packs) and game.needs.get(path) is some(levels) {
+        every level in levels { level.seasons.size == 1 and level.seasons[0] == season.name }
       }
     }
   }
@@ -95,10 +99,15 @@ fn packs_out_of_season(game: Game, packs: Packs) -> List<Text> {
 }
 
 fn is_in_season(game: Game, pack: Str, files: Files) -> Bool {
-  season = game.season_of(pack) else return true
+  claim result == suits_its_season(game, pack, files)
+
+  game.seasons.all(season => not season.owns(pack) or are_only_for(game, files, season.name))
+}
+
+fn are_only_for(game: Game, files: Files, season: Str) -> Bool {
   files.all((path, _) => {
     levels = game.needs.get(path) else return true
-    levels.all(level => level.seasons == [season])
+    levels.all(level => level.seasons is [only] and only == season)
   })
 }
 

@@ -31,6 +31,12 @@ test "a level in two seasons can't depend on the pack of either" {
   expect find_faults(game, game.packs).out_of_season == ["winter"]
 }
 
+test "a pack that two seasons own suits neither" {
+  var game = game_of("winter: winter/snow=1")
+  game.seasons[1].packs.push("winter")
+  expect find_faults(game, game.packs).out_of_season == ["winter"]
+}
+
 test "only new and changed packs are downloaded, each of them whole" {
   before = packs_of("a: tree=1 rock=2; b: sky=4; c: sea=8")
   expect download_size(before, packs_of("c: sea=8; b: sky=4; a: rock=2 tree=1")) == 0
