@@ -42,6 +42,42 @@ pub fn parse_history(text: Str) -> List<Change> { csv.decode<Change>(text, ',') 
 // A misspelled field is refused, since skipping "packs" would make seasonal packs look permanent.
 pub fn parse_seasons(text: Str) -> List<SeasonEntry> { json.decode_strict<List<SeasonEntry>>(text) }
 
+// The game has what the levels file and the seasons file say, and nothing else.
+pub spec fn matches_lists(game: Game, needs: [Need], entries: [SeasonEntry]) -> Bool {
+  are_listed_needs(game.needs, needs, entries)
+    and game.seasons.size == entries.size
+    and every at, entry in entries {
+      game.seasons[at].name == entry.name
+        and game.seasons[at].dates == entry.dates
+        and game.seasons[at].packs == entry.packs
+    }
+}
+
+spec fn are_listed_needs(
+  by_asset: Map<Text, List<Level>>,
+  needs: [Need],
+  entries: [SeasonEntry],
+) -> Bool {
+  has_every_row = every need in needs {
+    by_asset.get(need.asset) is some(levels) and any level in levels { level.name == need.level }
+  }
+
+  has_every_row and every asset, levels in by_asset {
+    levels.size > 0 and every level in levels {
+      has_listed_seasons(level, entries)
+        and any need in needs { need.asset == asset and need.level == level.name }
+    }
+  }
+}
+
+// A level has each season that lists it, once, so it's permanent only if none does.
+spec fn has_listed_seasons(level: Level, entries: [SeasonEntry]) -> Bool {
+  level.seasons.all_distinct(season => season) and every season: Text {
+    level.seasons.has(season)
+      == any entry in entries { entry.name == season and entry.levels.has(level.name) }
+  }
+}
+
 pub fn assemble(
   take packs: Packs,
   needs: [Need],
@@ -49,10 +85,14 @@ pub fn assemble(
   entries: [SeasonEntry],
   pack_limit: Size,
 ) -> Game {
-  levels = levels_by_name(needs, entries)
+  claim if succeeds { matches_lists(result, needs, entries) }
+  claim if succeeds {
+    identical(result.packs, old packs) and result.pack_limit == pack_limit
+  }
+
   var game = Game {
     packs,
-    needs: Map(),
+    needs: levels_by_asset(needs, entries),
     history: Map(),
     seasons: entries.map(entry => Season {
       name: entry.name,
@@ -60,10 +100,6 @@ pub fn assemble(
       packs: entry.packs,
     }),
     pack_limit,
-  }
-
-  for need in needs {
-    game.needs.get_or_insert(need.asset, []).push(levels[need.level])
   }
 
   for change in changes {
@@ -75,22 +111,72 @@ pub fn assemble(
   game
 }
 
+fn levels_by_asset(needs: [Need], entries: [SeasonEntry]) -> Map<Text, List<Level>> {
+  claim if succeeds { are_listed_needs(result, needs, entries) }
+
+  levels = levels_by_name(needs, entries)
+  var by_asset = Map<Text, List<Level>>()
+  for at, need in needs {
+    invariant are_listed_needs(by_asset, needs[..at], entries)
+
+    by_asset.get_or_insert(need.asset, []).push(levels[need.level])
+  }
+
+  by_asset
+}
+
 fn levels_by_name(needs: [Need], entries: [SeasonEntry]) -> Map<Text, Level> {
+  claim if succeeds {
+    every name, level in result { level.name == name and has_listed_seasons(level, entries) }
+  }
+
   var levels = Map<Text, Level>()
   for need in needs {
+    invariant every name, level in levels { level.name == name and level.seasons.is_empty() }
+
     if not levels.has(need.level) { levels[need.level] = Level { name: need.level, seasons: [] } }
   }
 
-  for entry in entries {
-    for name in entry.levels {
-      edit level = levels.get(name) else fail Refusal(
-        "season {entry.name} has the level {name}, which isn't in the levels file"
-      )
-      level.seasons.push_unique(entry.name)
+  for at, entry in entries {
+    invariant every name, level in levels {
+      level.name == name and has_listed_seasons(level, entries[..at])
     }
+
+    add_season(edit levels, entry)
   }
 
   levels
+}
+
+fn add_season(edit levels: Map<Text, Level>, entry: SeasonEntry) {
+  claim if succeeds { gained_season(old levels, levels, entry.name, entry.levels) }
+
+  for at, name in entry.levels {
+    invariant gained_season(old levels, levels, entry.name, entry.levels[..at])
+
+    edit level = levels.get(name)
+      else fail Refusal("season {entry.name} has the level {name}, which isn't in the levels file")
+    level.seasons.push_unique(entry.name)
+  }
+}
+
+// The named levels have gained this season, and that's all that has changed.
+spec fn gained_season(
+  before: Map<Text, Level>,
+  after: Map<Text, Level>,
+  added: Text,
+  names: [Text],
+) -> Bool {
+  every name, level in after {
+    before.get(name) is some(was)
+      and level.name == was.name
+      and (level.seasons.all_distinct(season => season)
+        or not was.seasons.all_distinct(season => season))
+      and every season: Text {
+        level.seasons.has(season)
+          == (was.seasons.has(season) or (season == added and names.has(name)))
+      }
+  }
 }
 
 fn check_seasons(game: Game) {

@@ -30,6 +30,17 @@ test "the lists are joined into a game" {
   expect game.seasons == [samples.season("winter", "2026-12-01", "2027-01-31")]
 }
 
+test "a season may have several levels, and a level several seasons" {
+  spring = winter.replace("winter", "spring").replace(`"rink"`, `"fair"`)
+  game = read(
+    "a: tree=1 snow=2 tent=3",
+    levels: levels_csv + "fair,tent\n",
+    seasons: winter.replace(`"rink"`, `"fair", "rink", "rink"`) + "," + spring,
+  )
+  expect game.needs["snow"] == [Level { name: "rink", seasons: ["winter"] }]
+  expect game.needs["tent"] == [Level { name: "fair", seasons: ["winter", "spring"] }]
+}
+
 test "assets have to be there, in one version" {
   expect refusal("a: tree=1") == "level rink needs snow, which isn't in any pack"
   expect refusal("a: tree=1 snow=2; b: snow=3")
