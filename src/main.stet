@@ -80,6 +80,22 @@ fn read_list<T: Owned, E: Shown>(path: Path, name: Str, parse: fn(Str) -> T fail
 }
 
 fn make_plan(options: Options, top: io.Folder, today: Date) -> Plan {
+  // The plan's rules are about the lists and packs that were read, and the limits that were given.
+  claim if succeeds {
+    any inputs.parse_levels(_) returned needs {
+      any inputs.parse_seasons(_) returned entries {
+        inputs.matches_lists(result.game, needs, entries)
+      }
+    }
+  }
+
+  claim if succeeds {
+    any disk.read_packs(_) returned packs { identical(result.game.packs, packs) }
+  }
+
+  claim if succeeds { result.game.pack_limit == options.limit.bytes }
+  claim if succeeds and options.budget is some(budget) { result.download <= budget.bytes }
+
   needs = read_list(options.levels.path(), options.levels.text(), inputs.parse_levels)
   changes = read_list(options.history.path(), options.history.text(), inputs.parse_history)
   seasons = read_list(options.seasons.path(), options.seasons.text(), inputs.parse_seasons)

@@ -3,6 +3,7 @@ import time { Date }
 import ./arrange { Policy }
 import ./forecast { Forecast, Span }
 import ./game { Game, Packs, Refusal, belongs_to, total_size }
+import ./inputs { Need, SeasonEntry }
 import ./rules
 
 pub type Plan {
@@ -90,4 +91,39 @@ pub proof fn permanent_levels_need_no_seasonal_pack(plan: Plan, pack: Text, path
   require plan.packs.has(pack) and plan.packs[pack].has(path) and plan.game.needs.has(path)
   require any level in plan.game.needs[path] { level.seasons.is_empty() }
   claim every season in plan.game.seasons { not belongs_to(pack, season.name, season.packs) }
+}
+
+// The same in terms of the studio's own lists: if a level needs an asset from a season's pack, then
+// that season lists the level, and no other does.
+pub proof fn seasonal_packs_serve_only_their_levels(
+  plan: Plan,
+  needs: [Need],
+  entries: [SeasonEntry],
+  need: Need,
+  owner: SeasonEntry,
+  pack: Text,
+) {
+  require inputs.matches_lists(plan.game, needs, entries), needs.has(need), entries.has(owner)
+  require plan.packs.has(pack) and plan.packs[pack].has(need.asset)
+  require belongs_to(pack, owner.name, owner.packs)
+  claim any entry in entries { entry.levels.has(need.level) }
+  claim every entry in entries {
+    if entry.levels.has(need.level) { entry.name == owner.name }
+  }
+
+  at = entries.find(owner) else return
+  season = plan.game.seasons[at]
+  prove season.name == owner.name and belongs_to(pack, season.name, season.packs)
+  level = plan.game.needs[need.asset].first_where(each => each.name == need.level) else return
+  prove level.seasons.size == 1 and level.seasons[0] == owner.name
+  prove level.seasons.has(owner.name)
+  prove every entry in entries {
+    if entry.levels.has(need.level) { level.seasons.has(entry.name) }
+  }
+}
+
+// No row of the levels file is left out of the rule that an asset is in exactly one pack.
+pub proof fn listed_assets_are_in_one_pack(plan: Plan, needs: [Need], entries: [SeasonEntry]) {
+  require inputs.matches_lists(plan.game, needs, entries)
+  claim every need in needs { plan.packs.count((_, files) => files.has(need.asset)) == 1 }
 }
