@@ -14,7 +14,9 @@
 3. A permanent level never depends on a seasonal pack, and a seasonal level never depends on a pack
    of another season.
 4. The reported download is exactly the total size of all new or changed packs.
-5. No file is lost, altered or made up, and the current pack folders are never written to.
+5. No file is lost, altered or made up, and the current pack folders are never written to. Only a
+   needed asset's spare, identical copies are dropped. A file that no level lists stays in each pack
+   that has it, and is added to no other.
 6. What's staged is the arrangement that was approved, whole, or nothing.
 7. If the current packs already keep rules 1 to 3, moves are only proposed when they're estimated
    to save more than they cost.

@@ -18,6 +18,8 @@ pub type Plan {
   claim rules.fits_limit(@game, @packs)
   claim rules.respects_seasons(@game, @packs)
   claim rules.keeps_files(@game.packs, @packs) and rules.keeps_files(@packs, @game.packs)
+  claim rules.keeps_unlisted_in_place(@game, @game.packs, @packs)
+  claim rules.keeps_unlisted_in_place(@game, @packs, @game.packs)
   claim @download == rules.exact_download(@game.packs, @packs)
   claim if rules.follows_rules(@game, @game.packs) {
     @packs == @game.packs or @download + @later < @later_if_unchanged
@@ -33,6 +35,8 @@ pub fn propose(take game: Game, today: Date, span: Span, policy: Policy) -> Plan
   is_sound = rules.find_faults(game, packs).is_empty()
     and rules.has_all_files(game.packs, packs)
     and rules.has_all_files(packs, game.packs)
+    and rules.has_unlisted_in_place(game, game.packs, packs)
+    and rules.has_unlisted_in_place(game, packs, game.packs)
   if not is_sound {
     panic("the search proposed an arrangement that breaks the rules")
   }

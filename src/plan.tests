@@ -35,6 +35,9 @@ test "a duplicate is dropped where that costs least" {
 test "files that no level lists stay in their packs" {
   plan = plan_for(game_of("a: sky=95 spare/x=10; b: spare/x=3"))
   expect plan.packs == packs_of("a: spare/x=10; b: spare/x=3; permanent.1: sky=95")
+
+  twins = game_of("a: tree=1 spare/x=2; b: tree=1 spare/x=2")
+  expect plan_for(twins).packs == packs_of("a: tree=1 spare/x=2; b: spare/x=2")
 }
 
 test "a game that can't keep the limit is refused" {

@@ -161,6 +161,24 @@ fn add_files(edit found: Set<(Text, Contents)>, files: Files) {
   }
 }
 
+// Every file of `from` that no level lists is in the same pack of `to`, with the same contents. An
+// identical copy in another pack won't do, since nobody has said who looks for it in this one.
+pub spec fn keeps_unlisted_in_place(game: Game, from: Packs, to: Packs) -> Bool {
+  every name, files in from {
+    every path, contents in files {
+      game.needs.has(path) or (to.has(name) and to[name].get(path) == contents)
+    }
+  }
+}
+
+pub fn has_unlisted_in_place(game: Game, from: Packs, to: Packs) -> Bool {
+  claim result == keeps_unlisted_in_place(game, from, to)
+
+  from.all((name, files) => {
+    files.all((path, contents) => game.needs.has(path) or to.get(name)?.get(path) == contents)
+  })
+}
+
 // A pack is new or changed unless players have one with the same name, paths and contents.
 pub spec fn exact_download(before: Packs, after: Packs) -> Int {
   after.entry_list()

@@ -55,3 +55,15 @@ test "a lost or altered file is noticed" {
   expect not has_all_files(before, packs_of("a: tree=1"))
   expect not has_all_files(before, packs_of("a: tree=1 rock=3"))
 }
+
+test "a file that no level lists has to stay, even if another pack has the same one" {
+  game = game_of("a: tree=1 spare/x=2; b: spare/x=2")
+  expect has_unlisted_in_place(game, game.packs, packs_of("a: spare/x=2; b: spare/x=2 tree=1"))
+  wrong = each(
+    "a: tree=1; b: spare/x=2",
+    "a: tree=1 spare/x=2",
+    "a: tree=1 spare/x=2; c: spare/x=2",
+    "a: tree=1 spare/x=2; b: spare/x=3",
+  )
+  expect not has_unlisted_in_place(game, game.packs, packs_of(wrong))
+}
