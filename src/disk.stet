@@ -5,7 +5,7 @@ import file_trees
 import io
 import sha256
 import system
-import ./game { Contents, Files, Packs, Refusal }
+import ./game { Contents, Files, Packs, Refusal, holders_of }
 import ./manifest
 import ./plan { Plan }
 
@@ -65,18 +65,13 @@ const tree_options = system.TreeOptions {
 // Makes the new folder `out`, whole or not at all. Each file is hashed again as it's copied, so one
 // that was edited after the plan was made stops the staging.
 pub fn stage(plan: Plan, top: io.Folder, out: Path) {
-  var holders = Map<Text, Text>()
-  for name, files in plan.game.packs {
-    for path, _ in files { holders[path] = name }
-  }
-
+  holders = holders_of(plan.game.packs)
   file_trees.save_tree_with(out, tree_options, (edit tree) => {
     tree.add_folder("packs")
     for name, files in plan.packs {
       tree.add_folder("packs/{name}")
       for path, contents in files {
-        // Files that no level lists may share a path with others, but they never move.
-        source = if plan.game.needs.has(path) { "{holders[path]}/{path}" } else { "{name}/{path}" }
+        source = "{plan.source_of(holders, name, path)}/{path}"
         file = top.open(source)
         tree.add_file("packs/{name}/{path}", file_details.metadata_of(file).mode, add => {
           if read_contents(file, add) != contents {

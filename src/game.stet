@@ -42,6 +42,26 @@ pub fn total_size(files: Files) -> Int { files.map((_, contents) => contents.siz
 // Returns the path of every file in every pack.
 pub fn Game.paths(self) -> List<Text> { @packs.map((_, files) => files.keys()).join([]) }
 
+// Returns a pack that holds each path.
+pub fn holders_of(packs: Packs) -> Map<Text, Text> {
+  claim are_holders(result, packs)
+
+  var holders = Map<Text, Text>()
+  for name, files in packs {
+    for path, _ in files { holders[path] = name }
+  }
+
+  holders
+}
+
+pub spec fn are_holders(holders: Map<Text, Text>, packs: Packs) -> Bool {
+  every _, files in packs {
+    every path, _ in files {
+      holders.get(path) is some(name) and packs.has(name) and packs[name].has(path)
+    }
+  }
+}
+
 // A season owns the packs that it lists, and those named after it, as in "winter" or "Winter.2".
 pub spec fn belongs_to(pack: Str, season_name: Str, listed: [Text]) -> Bool {
   listed.any(name => name == pack) or is_named_after(pack.bytes, season_name.bytes)

@@ -2,7 +2,7 @@
 import time { Date }
 import ./arrange { Policy }
 import ./forecast { Forecast, Span }
-import ./game { Game, Packs, Refusal, belongs_to, total_size }
+import ./game { Game, Packs, Refusal, are_holders, belongs_to, total_size }
 import ./inputs { Need, SeasonEntry }
 import ./rules
 
@@ -88,6 +88,35 @@ pub fn Plan.status(self, pack: Str) -> Status {
   files = @packs.get(pack) else return :removed
   if not rules.is_downloaded(@game.packs, pack, files) { return :unchanged }
   if @game.packs.has(pack) { :changed } else { :new }
+}
+
+// Returns the current pack to copy one of the plan's files from. A file that stays is copied from
+// its own pack, since a duplicate elsewhere may have other permissions.
+pub fn Plan.source_of(self, holders: Map<Text, Text>, pack: Text, path: Text) -> Text {
+  proved require are_holders(holders, @game.packs)
+  proved require @packs.has(pack) and @packs[pack].has(path)
+  claim @game.packs.has(result) and @game.packs[result].get(path) == @packs[pack][path]
+  claim @game.needs.has(path) or result == pack
+
+  stays = @game.packs.get(pack) is some(files) and files.has(path)
+  source = if stays { pack } else { holders[path] }
+  proof if @game.needs.has(path) { every_copy_matches_the_one_kept(self, source, pack, path) }
+  source
+}
+
+// So dropping the spare copies of a needed asset loses nothing.
+proof fn every_copy_matches_the_one_kept(plan: Plan, from: Text, to: Text, path: Text) {
+  require plan.game.needs.has(path)
+  require plan.game.packs.has(from) and plan.game.packs[from].has(path)
+  require plan.packs.has(to) and plan.packs[to].has(path)
+  claim plan.game.packs[from][path] == plan.packs[to][path]
+
+  prove plan.packs.count((_, files) => files.has(path)) == 1
+  prove every name, files in plan.packs {
+    if files.has(path) { name == to }
+  }
+
+  prove any _, files in plan.packs { files.get(path) == plan.game.packs[from][path] }
 }
 
 // The harm that the rule about seasons is there to prevent, in the spec's own words.

@@ -27,6 +27,14 @@ cmp packs/base/art/pumpkin.txt staged/packs/halloween.1/art/pumpkin.txt
 cmp packs/winter/art/font.txt staged/packs/base/art/font.txt
 test -x staged/packs/permanent.1/config/prices.txt
 
+# The copy of a duplicate that stays keeps its own mode, whatever the dropped copy's was.
+cp packs/music/theme.txt packs/winter/theme.txt
+chmod +x packs/music/theme.txt
+approval=$("$PROGRAM" preview $options --today 2027-01-07 | sed -n 's/^Approval code: //p')
+"$PROGRAM" stage $options --approve "$approval" --out deduplicated
+test ! -e deduplicated/packs/winter/theme.txt
+test -x deduplicated/packs/music/theme.txt
+
 ln -s packs/base shortcut
 expect_refusal 'is inside the current packs' stage --approve "$approval" --out shortcut/staged
 
