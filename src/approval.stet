@@ -5,6 +5,7 @@ import json
 import sha256
 import time { Date }
 import ./plan { Plan }
+import ./summary { summarize }
 
 // The date is part of the code, so that a plan can be staged on a later day.
 pub data Approval { planned_on: Date, fingerprint: Text }
@@ -14,8 +15,9 @@ const fingerprint_digits = 16
 // Covers every file's contents, its pack before and after, and each pack's season.
 pub fn Approval.of(plan: Plan) -> Approval {
   var hash = sha256.Sha256.new()
-  for name in plan.pack_names() {  // They're sorted, so the search's order doesn't matter.
-    hash.add(json.encode((name, plan.game.season_of(name))))
+  for pack in summarize(plan) {  // They're sorted, so the search's order doesn't matter.
+    name = pack.name
+    hash.add(json.encode((name, pack.season)))
     hash.add(if plan.game.packs.get(name) is some(files) { json.encode(files) } else { "new" })
     hash.add(if plan.packs.get(name) is some(files) { json.encode(files) } else { "removed" })
   }

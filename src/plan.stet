@@ -77,19 +77,6 @@ fn refuse_if_impossible(game: Game) {
   }
 }
 
-pub type Status = new | changed | unchanged | removed
-
-// Returns the names of the packs from before and after the moves, in order.
-pub fn Plan.pack_names(self) -> List<Text> {
-  Set.of(@game.packs.keys() + @packs.keys()).into_list().sorted()
-}
-
-pub fn Plan.status(self, pack: Str) -> Status {
-  files = @packs.get(pack) else return :removed
-  if not rules.is_downloaded(@game.packs, pack, files) { return :unchanged }
-  if @game.packs.has(pack) { :changed } else { :new }
-}
-
 // Returns the current pack to copy one of the plan's files from. A file that stays is copied from
 // its own pack, since a duplicate elsewhere may have other permissions.
 pub fn Plan.source_of(self, holders: Map<Text, Text>, pack: Text, path: Text) -> Text {

@@ -5,6 +5,7 @@ import ./forecast { Forecast, last_needed }
 import ./game { Files, Game, total_size }
 import ./plan { Plan }
 import ./rules
+import ./summary { summarize }
 
 pub fn describe(plan: Plan) -> Text {
   sections = [
@@ -71,15 +72,15 @@ fn outlook(game: Game, forecast: Forecast, path: Str) -> Text {
 
 fn packs(plan: Plan) -> List<List<Text>> {
   var rows: List<List<Text>> = [["Pack", "Season", "Status", "Files", "Bytes", "Later bytes"]]
-  for name in plan.pack_names() {
-    files = plan.packs.get(name) else Files()
+  for pack in summarize(plan) {
+    files = plan.packs.get(pack.name) else Files()
     rows.push([
-      name,
-      plan.game.season_of(name) else "-",
-      plan.status(name).name,
-      files.size.with_commas(),
-      total_size(files).with_commas(),
-      plan.forecast.pack_load(plan.game, name, files).cost().with_commas(),
+      pack.name,
+      pack.season else "-",
+      pack.status.name,
+      pack.file_count.with_commas(),
+      pack.bytes.with_commas(),
+      plan.forecast.pack_load(plan.game, pack.name, files).cost().with_commas(),
     ])
   }
 
