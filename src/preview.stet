@@ -5,7 +5,7 @@ import ./forecast { Forecast, last_needed }
 import ./game { Files, Game, total_size }
 import ./plan { Plan }
 import ./rules
-import ./summary { summarize }
+import ./summary { PackSummary, summarize }
 
 pub fn describe(plan: Plan) -> Text {
   sections = [
@@ -71,20 +71,39 @@ fn outlook(game: Game, forecast: Forecast, path: Str) -> Text {
 }
 
 fn packs(plan: Plan) -> List<List<Text>> {
-  var rows: List<List<Text>> = [["Pack", "Season", "Status", "Files", "Bytes", "Later bytes"]]
-  for pack in summarize(plan) {
-    files = plan.packs.get(pack.name) else Files()
-    rows.push([
-      pack.name,
-      pack.season else "-",
-      pack.status.name,
-      pack.file_count.with_commas(),
-      pack.bytes.with_commas(),
-      plan.forecast.pack_load(plan.game, pack.name, files).cost().with_commas(),
-    ])
-  }
+  claim is_table_of(result, summarize(plan))
 
+  var rows = summarize(plan).map(pack => pack_row(plan, pack))
+  rows.insert(0, ["Pack", "Season", "Status", "Files", "Bytes", "Later bytes"])
   rows
+}
+
+fn pack_row(plan: Plan, pack: PackSummary) -> List<Text> {
+  claim is_row_for(result, pack)
+
+  files = plan.packs.get(pack.name) else Files()
+  [
+    pack.name,
+    pack.season else "-",
+    pack.status.name,
+    pack.file_count.with_commas(),
+    pack.bytes.with_commas(),
+    plan.forecast.pack_load(plan.game, pack.name, files).cost().with_commas(),
+  ]
+}
+
+// The first row has the headings.
+spec fn is_table_of(rows: [List<Text>], summaries: [PackSummary]) -> Bool {
+  rows.size == summaries.size + 1 and every at, pack in summaries { is_row_for(rows[at + 1], pack) }
+}
+
+spec fn is_row_for(row: [Text], pack: PackSummary) -> Bool {
+  row is [name, season, status, files, bytes, _]
+    and name == pack.name
+    and season == (pack.season else "-")
+    and status == pack.status.name
+    and files == decimal_with_commas(pack.file_count)
+    and bytes == decimal_with_commas(pack.bytes)
 }
 
 // Says what the estimate rests on, and points out what may be a mistake in the studio's lists.
@@ -129,6 +148,8 @@ fn add_note(edit lines: List<Text>, label: Str, paths: [Text]) {
 }
 
 fn downloads(plan: Plan) -> List<List<Text>> {
+  claim result[0][1] == decimal_with_commas(plan.download) + " bytes"
+
   saving = plan.later_if_unchanged - plan.later
   net = saving - plan.download
   [
