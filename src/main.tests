@@ -1,5 +1,7 @@
 // These tests run the real main on a simulated machine.
+import json
 import server/scenarios { CommandResult, read_file, run_command, write_file }
+import ./samples
 
 const inputs_given =
   "--packs packs --levels levels.csv --history history.csv --seasons seasons.json"
@@ -203,5 +205,157 @@ test "of two stagings at once, one makes the folder" with scenarios {
   with_game(() => {
     command = approved_command()
     scenarios.check_concurrent(command, command, reads: [staged_reader], busy: [])
+  })
+}
+
+type Seasons = neither | winter | spring | both
+type LevelNumber = Int where 0 <= it < 4
+type FileSize = Int where 0 <= it <= 40
+type Month = Int where 2 <= it <= 6
+
+// Winter lists frost among its packs.
+table Place | folder: Str {
+  base      | "base"
+  taken     | "permanent.1"
+  winter    | "Winter"
+  frost     | "frost"
+  spring    | "spring.1"
+}
+
+data SampleAsset {
+  size: FileSize,
+  levels: [LevelNumber?; 2],
+  place: Place,
+  duplicate: Place?,
+  edits: List<Month>,
+}
+
+type SampleAssets = List<SampleAsset> where it.size <= 12
+
+// Every file below a folder of packs, by its pack and its path.
+type Tree = Map<(Text, Text), List<u8>>
+
+data StagedManifest is json.Json { download_bytes: Int, packs: List<StagedPack> }
+data StagedPack is json.Json { name: Text, season: Text?, status: Text, bytes: Int }
+
+fn write_game(assets: [SampleAsset], seasons: [Seasons]) {
+  var levels = "level,asset\n", history = "date,asset\n", used = Set<Int>()
+  for pack in ["base", "frost"] { write_file("packs/{pack}/readme", "") }
+  for at, asset in assets {
+    for place in [asset.place, asset.duplicate else asset.place] {
+      write_file("packs/{place.folder}/art/{at}", List.filled(asset.size, u8(at)))
+    }
+
+    for level in asset.levels.filter_map(level => level) {
+      levels.add("level{level},art/{at}\n")
+      used.add(level)
+    }
+
+    for month in asset.edits { history.add("2026-0{month}-01,art/{at}\n") }
+  }
+
+  entries = [Seasons.winter, :spring].map(season => {
+    listed = used.keys().filter(level => seasons[level] == season or seasons[level] == :both)
+    inputs.SeasonEntry {
+      name: season.name,
+      dates: samples.season(season.name, "2027-01-01", "2027-04-30").dates,
+      levels: listed.map(level => "level{level}"),
+      packs: if season == :winter { ["frost"] } else { [] },
+    }
+  })
+
+  write_file("levels.csv", levels)
+  write_file("history.csv", history)
+  write_file("seasons.json", json.encode(entries))
+}
+
+fn read_tree(folder: Str) -> Tree {
+  var tree = Tree()
+  for name, contents in scenarios.main_host().edit_disk(fake => copy fake.files) {
+    if name.strip_prefix("{folder}/")?.cut('/') is some((pack, some(path))) {
+      tree[(pack, path)] = contents
+    }
+  }
+
+  tree
+}
+
+// Returns the words of each row of one of the preview's tables, without its headings.
+fn table_rows(shown: Str, title: Str) -> List<List<Text>> {
+  section = shown.split_text("\n\n").first_where(part => part.starts_with("{title}\n"))
+    else panic("the preview lacks a table")
+  section.lines()[2..].map(line => line.words().map(word => "{word}"))
+}
+
+// Works out a pack's entry from the two folders alone.
+fn compare_pack(name: Str, before: Tree, after: Tree) -> StagedPack {
+  had = before.filter((file, _) => file.0 == name)
+  has = after.filter((file, _) => file.0 == name)
+  status = match (had.size, has.size) {
+    (0, _) => "new"
+    (_, 0) => "removed"
+    else => if had == has { "unchanged" } else { "changed" }
+  }
+
+  season: Text? = match name.cut('.').0 {
+    "Winter" | "winter" | "frost" => "winter"
+    "spring" => "spring"
+    else => none
+  }
+
+  StagedPack { name, season, status, bytes: has.values().sum(contents => contents.size) }
+}
+
+// This looks only at what a studio sees, so it covers the reading, printing and copying that the
+// proofs stop short of.
+test "for any game, the preview, the manifest and the staged files agree and keep the rules" (
+  assets: SampleAssets,
+  seasons: [Seasons; 4],
+  slack: FileSize,
+) with scenarios {
+  set_time_limit(120s)
+  unlisted = assets.filter(asset => asset.levels.all(level => level is none))
+  limit = max(40, unlisted.sum(asset => asset.size)) + slack
+  scenarios.run(main, autostart: false, () => {
+    write_game(assets, seasons)
+    before = read_tree("packs")
+    shown = run_preview_command("--limit {limit}")
+    expect shown.exit_code == 0
+    code = shown.stdout.words().last() else panic("the preview is empty")
+    staged = run_command("stage {inputs_given} --limit {limit} --approve {code} --out out")
+    expect staged.exit_code == 0 and read_tree("packs") == before
+
+    var after = copy before
+    for row in table_rows(shown.stdout, "Moves") {
+      (path, from, to) = (row[0], row[1], row[2])
+      expect row[3] == "{before[(from, path)].size}"
+      after.swap_remove((from, path))
+      after[(to, path)] = before[(from, path)]
+    }
+
+    expect read_tree("out/packs") == after
+
+    names = Set.of((before.keys() + after.keys()).map(file => file.0)).into_list().sorted()
+    packs = names.map(name => compare_pack(name, before, after))
+    download = packs.filter(pack => pack.status != "unchanged").sum(pack => pack.bytes)
+    expect packs.all(pack => pack.bytes <= limit)
+    expect json.try_decode<StagedManifest>(read_file("out/manifest.json") else "")
+      == StagedManifest { download_bytes: download, packs }
+    expect table_rows(shown.stdout, "Packs").map(row => "{row[0]} {row[1]} {row[2]} {row[4]}")
+      == packs.map(pack => "{pack.name} {pack.season else "-"} {pack.status} {pack.bytes}")
+    expect shown.stdout.words().list().join(" ").contains("changed packs {download} bytes")
+    expect staged.stdout.ends_with("download {download} bytes.\n")
+
+    for at, asset in assets {
+      homes = packs.filter(pack => after.has((pack.name, "art/{at}")))
+      levels = asset.levels.filter_map(level => level)
+      if levels.is_empty() {
+        expect homes == packs.filter(pack => before.has((pack.name, "art/{at}")))
+      } else {
+        expect homes.size == 1
+        expect homes[0].season is none
+          or levels.all(level => homes[0].season == seasons[level].name)
+      }
+    }
   })
 }
