@@ -166,6 +166,19 @@ test "files with one path that no level lists each keep their own contents" with
   })
 }
 
+test "hidden files in a pack, empty files and empty packs are all staged" with scenarios {
+  with_game(() => {
+    for path in [".mix", ".cache/index"] { write_file("packs/music/{path}", "x") }
+    write_file("packs/music/silence", "")
+    write_file("packs/empty/gone", "")
+    scenarios.remove_file("packs/empty/gone")
+    expect run_command(approved_command()).exit_code == 0
+    for path in [".mix", ".cache/index"] { expect read_file("out/packs/music/{path}") == "x" }
+    expect read_file("out/packs/music/silence") == ""
+    expect scenarios.main_host().edit_disk(fake => fake.is_folder("out/packs/empty"))
+  })
+}
+
 test "a code isn't accepted once the plan would differ" with scenarios {
   with_game(() => {
     var command = approved_command()

@@ -1,5 +1,6 @@
 #!/bin/sh
-# Runs the README's example, and then what only a real disk shows: modes, links and pipes.
+# Runs the README's example, and then what only a real disk shows: modes, large files, links and
+# pipes.
 set -eu
 
 cp -R "$(dirname "$0")/../example/." .
@@ -34,6 +35,17 @@ approval=$("$PROGRAM" preview $options --today 2027-01-07 | sed -n 's/^Approval 
 "$PROGRAM" stage $options --approve "$approval" --out deduplicated
 test ! -e deduplicated/packs/winter/theme.txt
 test -x deduplicated/packs/music/theme.txt
+
+# A file that takes many reads is counted, copied and approved to its last byte.
+options="${options%4kB}100MB"
+seq 3000000 > packs/music/album
+"$PROGRAM" preview $options --today 2027-01-07 > preview
+grep -q 'music .* 22,890,896 ' preview
+approval=$(sed -n 's/^Approval code: //p' preview)
+"$PROGRAM" stage $options --approve "$approval" --out large
+cmp packs/music/album large/packs/music/album
+{ seq 2999999; printf '3000000.'; } > packs/music/album
+expect_refusal "that code isn't for this plan" stage --approve "$approval" --out edited
 
 ln -s packs/base shortcut
 expect_refusal 'is inside the current packs' stage --approve "$approval" --out shortcut/staged
