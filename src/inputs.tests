@@ -48,6 +48,9 @@ test "assets have to be there, in one version" {
   expect refusal("a: tree=1 snow=2 readme=1; b: snow=2 readme=2") == "accepted"
   expect refusal("a: tree=1 snow=2; b: snow/flake=1")
     == "snow is a file in one pack, and the folder of snow/flake in another: rename one"
+  expect refusal("a: tree=1 snow=2 art=1; b: art/sky=1", levels: levels_csv + "town,art/sky\n")
+    == "art is a file in one pack, and the folder of art/sky in another: rename one"
+  expect refusal("a: tree=1 snow=2 art=1; b: art/sky=1") == "accepted"
 }
 
 test "a misspelling in the seasons file is refused" {
@@ -70,6 +73,8 @@ test "seasons have to be distinct, with usable names and dates" {
   expect refusal(packs, seasons: winter.replace("winter", each("", "../x", "a.b", "Permanent")))
     .contains("must be letters")
   expect refusal(packs, seasons: winter.replace("2027", "2025")).contains("ends before it starts")
+  expect refusal(packs, seasons: `{"name": "winter", "dates": [], "levels": []}`)
+    .contains("can't be empty")
 }
 
 test "a bad row is refused with its line" {

@@ -99,6 +99,22 @@ test "the budget, the pack cost and the span each hold back optional moves" with
   })
 }
 
+test "a kB is 1,000 bytes, and a KiB is 1,024" with scenarios {
+  with_game(() => {
+    write_file("packs/music/theme", "m".repeat(1024))
+    expect run_preview_command("--limit 1kB")
+      == refused("music/theme is 1,024 bytes, so no pack of 1,000 can hold it")
+    expect run_preview_command("--limit 1KiB").exit_code == 0
+  })
+}
+
+test "without --today, the plan starts from the clock's date" with scenarios {
+  with_game(() => {
+    expect run_command("preview {inputs_given} --limit 1kB")
+      == run_command("preview {inputs_given} --limit 1kB --today 2027-03-01")
+  })
+}
+
 test "a mistake in an input names its file" with scenarios {
   with_game(() => {
     write_file("history.csv", "date,asset\nyesterday,rules\n")
@@ -182,11 +198,12 @@ test "hidden files in a pack, empty files and empty packs are all staged" with s
 test "a code isn't accepted once the plan would differ" with scenarios {
   with_game(() => {
     var command = approved_command()
-    match each(0..5) {
+    match each(0..6) {
       0 => write_file("packs/music/theme", "M".repeat(500))
       1 => write_file("packs/music/extra", "")
       2 => write_file("levels.csv", levels_csv + "\ntown,art/snow")
       3 => write_file("history.csv", "date,asset\n")
+      4 => write_file("seasons.json", "[]")
       else => command = command.replace("1kB", "900")
     }
 
@@ -194,6 +211,30 @@ test "a code isn't accepted once the plan would differ" with scenarios {
       "that code isn't for this plan: a file or an option differs from the preview's, so preview again"
     )
     expect read_file("out/manifest.json") is none
+  })
+}
+
+test "every digit of a code counts, and one that's cut short is a wrong command line"
+    with scenarios {
+  with_game(() => {
+    command = approved_command()
+    end = command.size - " --out out".size
+    for at in (end - 16)..end {
+      mistyped = command[..at] + (if command[at] == '0' { "1" } else { "0" }) + command[at + 1..]
+      expect run_command(mistyped).stderr.contains("that code isn't for this plan")
+    }
+
+    expect run_command(command[..end - 1] + command[end..]).exit_code == 2
+  })
+}
+
+test "a code isn't accepted once a pack's season differs, though the moves are the same"
+    with scenarios {
+  with_game(() => {
+    write_file("packs/extras/readme", "x")
+    command = approved_command()
+    write_file("seasons.json", seasons_json.replace(`"levels"`, `"packs": ["extras"], "levels"`))
+    expect run_command(command).stderr.contains("that code isn't for this plan")
   })
 }
 

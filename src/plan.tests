@@ -46,6 +46,7 @@ test "a game that can't keep the limit is refused" {
   }
 
   expect plan_for(game_of("a: spare/x=60 spare/y=41")) fails Refusal { .. }
+  expect plan_for(game_of("a: sky=100; b: spare/x=60 spare/y=40")).download == 0
 }
 
 test "a busy file leaves a stable pack once that pays for itself" {
@@ -70,6 +71,11 @@ test "a new pack has to save more than its cost" {
   add_edits(edit game, "rules", [10, 20])
   expect plan_for(game, pack_cost: 77).packs.size == 2
   expect plan_for(game, pack_cost: 78).packs == game.packs
+}
+
+test "by default, a pack costs the lesser of 10% of the limit and 1% of the game" {
+  expect arrange.usual_pack_cost(game_of("a: p=300; b: q=400", pack_limit: 500)) == 7
+  expect arrange.usual_pack_cost(game_of("a: p=300; b: q=400", pack_limit: 50)) == 5
 }
 
 test "files that change together stay together" {

@@ -31,6 +31,20 @@ test "a move says when its asset expires" {
   expect shown.contains("winter/snow  a     winter.1      5  stable, expires after 2027-01-31")
 }
 
+test "an asset hasn't expired until its last day is over" {
+  game = game_of("spring: winter/snow=5")
+  last_day = preview_of(game, on: date("2027-01-31"))
+  expect last_day.contains("expires after 2027-01-31") and not last_day.contains("are over")
+  expect preview_of(game, on: date("2027-02-01")).contains("expired after 2027-01-31")
+}
+
+test "a repair that adds to later downloads says so" {
+  var game = game_of("winter: tree=5")
+  add_edits(edit game, "tree", [100, 200])
+  words = preview_of(game).words().list().join(" ")
+  expect words.ends_with("Estimated later cost 10 bytes Estimated net cost 15 bytes")
+}
+
 test "a name can't send escape codes to the terminal" {
   expect not preview_of(game_of("a\u{1b}[2J: p\u{1b}=60 q\u{1b}=60 spare/\u{1b}=1")).has(0x1b)
 }
