@@ -135,6 +135,9 @@ pub proof fn seasonal_packs_serve_only_their_levels(
   season = plan.game.seasons[at]
   prove season.name == owner.name and belongs_to(pack, season.name, season.packs)
   level = plan.game.needs[need.asset].first_where(each => each.name == need.level) else return
+
+  // The plan's rule leaves the level only this season, and the level has every season that lists
+  // it.
   prove level.seasons.size == 1 and level.seasons[0] == owner.name
   prove level.seasons.has(owner.name)
   prove every entry in entries {
