@@ -13,7 +13,8 @@
 2. No pack is over the size limit.
 3. A permanent level never depends on a seasonal pack, and a seasonal level never depends on a pack
    of another season.
-4. The reported download is exactly the total size of all new or changed packs.
+4. The reported download is exactly the total size of all new or changed packs, and the preview and
+   the manifest give each pack's true status and size.
 5. No file is lost, altered or made up, and the current pack folders are never written to. Only a
    needed asset's spare, identical copies are dropped. A file that no level lists stays in each pack
    that has it, and is added to no other.
@@ -44,4 +45,7 @@
   another.
 - Staging never replaces a folder. It keeps executable files executable, but doesn't keep files'
   times, or empty folders inside a pack.
+- If the copies of a duplicate differ in being executable, the one that stays in its pack decides.
+  If none stays, the one in the last pack by name does. Permissions don't count as contents, for a
+  pack's status or for the approval code.
 - An approval code doesn't expire. It plans from its preview's date.

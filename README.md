@@ -84,20 +84,38 @@ check matches the rules, and that no plan can skip it.
 
 - Every needed asset is in exactly one pack, and no pack is over the limit.
 - A permanent level never depends on a seasonal pack, nor a seasonal level on another season's.
-- The plan loses no file, alters none and makes none up.
+- The plan alters no file and makes none up. It loses none, apart from the spare, identical copies of
+  a needed asset.
+- A file that no level lists stays in each pack that has it, and is added to no other.
 - Its download is within `--budget`.
 - If the current packs keep the first two rules, it either leaves them alone, or its estimated
   saving is more than its download.
 
 These are **proved**:
 
+- Those rules are about what was read from your folders and lists, and the `--limit` and `--budget`
+  that you gave. No row of the levels file is skipped, and each level has exactly the seasons that
+  list it. So if a level needs an asset from a season's pack, that season lists it and no other does.
+- A pack is seasonal exactly when a season lists it, or it's named after one.
 - A plan's download is exactly the total size of its new or changed packs.
+- The manifest's JSON and the cells of the preview's Packs table give each pack from before or after
+  the moves once, with its true season, status and size. Those that they call new or changed add up
+  to the download that's in the manifest and in the first row of the preview's Downloads table.
+- The current pack that's chosen to copy each file from has that file, with the plan's contents.
 - Only staging writes files, and it only starts once the approval code has passed its check.
 
-These are **only tested**: reading the folders and lists, telling which season a pack belongs to,
-the estimate (against a day-by-day model), that the search finds a plan and a useful one, the
-approval code, and the text of the preview and the manifest. So is staging: that it copies the plan,
-stays out of the current packs, and leaves a whole folder or none after a crash or a power cut.
+The proofs start once the folders, the lists and the command line have been read. They stop before
+the preview's tables are laid out and printed, and before anything is copied or saved. They take two
+files to be the same if their sizes and SHA-256 digests are, and don't promise that there's a plan.
+
+These are **only tested**:
+
+- Reading the folders, lists and options, and refusing those that are wrong.
+- That the search finds a plan and a useful one, and the estimate, against a day-by-day model.
+- The approval code, and the rest of the preview, including its list of moves. On generated games,
+  making the listed moves has to give exactly the staged files.
+- Staging: that it copies the plan, stays out of the current packs, and leaves a whole folder or none
+  after a crash or a power cut. Each file's digest is checked again as it's copied.
 
 On a game of 200,000 small files, a preview takes about 5 seconds and staging about 15. Both read
 every file, so large games take as long as the disk does.
