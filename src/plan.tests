@@ -32,6 +32,20 @@ test "a duplicate is dropped where that costs least" {
     == packs_of("winter: winter/snow=90; small: tree=1 rock=5")
 }
 
+test "one pack that shares assets with several is rebuilt in place of them all" {
+  far_end = each("c: y=1 sea=70", "c: y=1 sea=50")
+  game = game_of("a: x=1 rock=50; b: x=1 y=1 sky=60; {far_end}")
+  expect plan_for(game).packs == packs_of("a: x=1 rock=50; b: sky=60; {far_end}")
+  expect plan_for(game, budget: 60).download == 60
+}
+
+test "a duplicate is dropped from a pack that's worth rebuilding anyway, if the budget allows" {
+  var game = game_of("a: x=1 rock=50; b: x=1 rules=1 sky=60")
+  add_edits(edit game, "rules", [1, 2, 3])
+  expect plan_for(game).packs == packs_of("a: x=1 rock=50; b: sky=60; permanent.1: rules=1")
+  expect [61, 60, 50].map(budget => plan_for(game, budget: Size(budget)).download) == [61, 50, 50]
+}
+
 test "files that no level lists stay in their packs" {
   plan = plan_for(game_of("a: sky=95 spare/x=10; b: spare/x=3"))
   expect plan.packs == packs_of("a: spare/x=10; b: spare/x=3; permanent.1: sky=95")
