@@ -228,3 +228,24 @@ test "every game that can keep the rules gets a plan that does" (
   // With nothing to repair, any budget can be met.
   _ = plan_for(Game { ..game, packs: plan.packs }, pack_cost, budget: Size(slack))
 }
+
+test "no pack is rebuilt without a reason" (
+  assets: List<SampleAsset>,
+  slack: u8,
+  pack_cost: Small,
+) {
+  stuck = assets.filter(asset => asset.use == :unlisted).sum(asset => asset.size)
+  game = sample_game(assets, max(40, stuck) + slack)
+  plan = plan_for(game, pack_cost)
+  left = game.packs.filter((name, files) => plan.packs.get(name) == files)
+  for name, files in game.packs {
+    if left.has(name) { continue }
+    needs = game.needs.filter((path, _) => files.has(path))
+    spares_another = left.any((_, other) => needs.any((path, _) => other.has(path)))
+
+    // Otherwise it has to be one that would be rebuilt if it were the game's only pack.
+    alone = Game { ..game, packs: game.packs.filter((other, _) => other == name), needs }
+    expect spares_another
+      or arrange.arrange(alone, plan.forecast, Policy { pack_cost }) != alone.packs
+  }
+}
