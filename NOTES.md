@@ -25,8 +25,9 @@
 ## Other rules
 - Contents are compared by size and SHA-256. A pack that's only renamed counts as new, and one that's
   removed costs nothing. Sizes are those of the files, with no compression or headers.
-- A needed asset with identical copies in several packs keeps one, in the largest pack that needn't
-  be rebuilt. That's not always the cheapest repair. Copies that differ are refused.
+- A needed asset with identical copies in several packs keeps one. A pack is only rebuilt for that
+  if it leaves another as it is. The choice is greedy, so it's not always the cheapest repair.
+  Copies that differ are refused.
 - When a pack is rebuilt, assets that only one season needs go to that season's packs. Those that
   several seasons need go to permanent packs.
 - A rebuilt pack's name stays with the files that no level lists, or else with its largest part of

@@ -7,15 +7,13 @@ import ./forecast { Forecast, Load }
 import ./game { Files, Game, Packs, permanent_prefix, total_size }
 import ./groups { Group }
 import ./rules
+import ./selection { Candidate }
 
 pub data Policy {
   // What one more pack has to save. Without this, every edited file would get a pack of its own.
   pack_cost: Size,
   budget: Size? = none,  // the most that players may have to download now
 }
-
-// A pack that keeps the rules, but is worth rebuilding as `parts`.
-data Candidate { name: Text, size: Int, gain: i128, parts: List<Group> }
 
 // Scales with the game, so that a generous size limit doesn't rule out every split.
 pub fn usual_pack_cost(game: Game) -> Size {
@@ -26,30 +24,22 @@ pub fn usual_pack_cost(game: Game) -> Size {
 pub fn arrange(game: Game, forecast: Forecast, policy: Policy) -> Packs {
   faults = rules.find_faults(game, game.packs)
   broken = Set.of(faults.oversized + faults.out_of_season)
-  var packs = Packs(), regrouped = List<Group>(), candidates = List<Candidate>()
-  for name, files in without_duplicates(game, faults.not_once, broken) {
-    parts = regroup(game, forecast, policy, name, files)
-    if broken.has(name) or files != game.packs[name] {
-      regrouped.append(parts)
-      continue
-    }
-
-    packs[name] = files
+  var candidates = List<Candidate>()
+  for name, files in game.packs {
+    if broken.has(name) { continue }
     current = forecast.pack_load(game, name, files)
-    gain = gain_from(current, parts, policy)
-    if gain > 0 {
-      candidates.push(Candidate { name, size: current.size(), gain, parts })
-    }
+    gain = gain_from(current, regroup(game, forecast, policy, name, files), policy)
+    candidates.push(Candidate { name, size: current.size(), gain })
   }
 
-  // Repairs come first. What's left of the budget goes where each byte gains the most.
-  var download = regrouped.sum(group => group.size())
-  candidates.sort_by(candidate => -F64(candidate.gain) / F64(candidate.size))
-  for candidate in take candidates {
-    if policy.budget is some(budget) and download + candidate.size > budget { continue }
-    download += candidate.size
-    packs.swap_remove(candidate.name)
-    regrouped.append(take candidate.parts)
+  left = selection.packs_to_leave(game, candidates, policy.budget)
+  var packs = Packs(), regrouped = List<Group>()
+  for name, files in without_duplicates(game, left, broken) {
+    if left.has(name) {
+      packs[name] = files
+    } else {
+      regrouped.append(regroup(game, forecast, policy, name, files))
+    }
   }
 
   add_groups(edit packs, game, groups.merge(regrouped, game.pack_limit, policy.pack_cost))
@@ -63,19 +53,13 @@ fn gain_from(current: Load, parts: [Group], policy: Policy) -> i128 {
   i128(saving - current.size()) - i128(policy.pack_cost) * parts.count(part => part.name is none)
 }
 
-// Leaves one copy of each asset, in the largest pack that doesn't have to be rebuilt anyway.
-fn without_duplicates(game: Game, duplicated: [Text], broken: Set<Text>) -> Packs {
-  var packs = copy game.packs, rebuilt = copy broken
+// Keeps one copy of each needed asset: in a pack that's left as it is, or else in the largest one
+// that isn't broken, or else in the largest.
+fn without_duplicates(game: Game, left: Set<Text>, broken: Set<Text>) -> Packs {
   sizes = Map.of_pairs(game.packs.map((name, files) => (name, total_size(files))))
-  for path in duplicated {
-    holders = game.packs.filter_map((name, files) => if files.has(path) { name } else { none })
-    keeper = holders.max_by(name => (not rebuilt.has(name), sizes[name]))
-      else panic("a needed asset is in some pack")
-    for name in holders {
-      if name == keeper { continue }
-      packs[name].swap_remove(path)
-      rebuilt.add(name)
-    }
+  var packs = copy game.packs, kept = Set<Text>()
+  for name in sizes.keys().sorted_by(name => (not left.has(name), broken.has(name), -sizes[name])) {
+    packs[name].retain((path, _) => not game.needs.has(path) or kept.add(path))
   }
 
   packs
