@@ -42,15 +42,19 @@ pub fn propose(take game: Game, today: Date, span: Span, policy: Policy) -> Plan
   }
 
   download = rules.download_size(game.packs, packs)
+  is_repair = not rules.find_faults(game, game.packs).is_empty()
   if policy.budget is some(budget) and download > budget {
+    if not is_repair {
+      panic("the search spent more than the budget on optional moves")
+    }
+
     fail Refusal(
-      "the repairs that the rules require take {download.with_commas()} bytes, which is over the budget"
+      "the cheapest repairs that were found take {download.with_commas()} bytes, which is over the budget"
     )
   }
 
   later = forecast.later_downloads(game, packs)
   later_if_unchanged = forecast.later_downloads(game, game.packs)
-  is_repair = not rules.find_faults(game, game.packs).is_empty()
   if not (is_repair or packs == game.packs or download + later < later_if_unchanged) {
     panic("the search proposed moves that don't pay for themselves")
   }

@@ -132,7 +132,17 @@ test "a budget is spent on repairs, and then where each byte gains the most" {
   downloads = [117, 116, 57, 56, 7].map(budget => plan_for(game, budget: Size(budget)).download)
   expect downloads == [117, 57, 57, 7, 7]
   expect plan_for(game, budget: 6) fails Refusal {
-    message: "the repairs that the rules require take 7 bytes, which is over the budget",
+    message: "the cheapest repairs that were found take 7 bytes, which is over the budget",
+  }
+}
+
+test "a refusal names the cheaper repair that an optional move leads to" {
+  var game = game_of(
+    "a: x=20; b: x=20 spring/egg=10; c: spring/egg=10 spring/hen=10; spring: winter/snow=10"
+  )
+  add_edits(edit game, "spring/egg", [20])
+  expect plan_for(game, pack_cost: 0, budget: 0) fails Refusal {
+    message: "the cheapest repairs that were found take 10 bytes, which is over the budget",
   }
 }
 
@@ -229,13 +239,18 @@ test "every game that can keep the rules gets a plan that does" (
   _ = plan_for(Game { ..game, packs: plan.packs }, pack_cost, budget: Size(slack))
 }
 
+// Makes a game whose limit has room for the files that can't move.
+fn feasible_game(assets: [SampleAsset], slack: u8) -> Game {
+  stuck = assets.filter(asset => asset.use == :unlisted).sum(asset => asset.size)
+  sample_game(assets, max(40, stuck) + slack)
+}
+
 test "no pack is rebuilt without a reason" (
   assets: List<SampleAsset>,
   slack: u8,
   pack_cost: Small,
 ) {
-  stuck = assets.filter(asset => asset.use == :unlisted).sum(asset => asset.size)
-  game = sample_game(assets, max(40, stuck) + slack)
+  game = feasible_game(assets, slack)
   plan = plan_for(game, pack_cost)
   left = game.packs.filter((name, files) => plan.packs.get(name) == files)
   for name, files in game.packs {
@@ -248,4 +263,19 @@ test "no pack is rebuilt without a reason" (
     expect spares_another
       or arrange.arrange(alone, plan.forecast, Policy { pack_cost }) != alone.packs
   }
+}
+
+test "any budget that covers the repairs that a refusal names is accepted" (
+  assets: List<SampleAsset>,
+  slack: u8,
+  extra: u8,
+) {
+  game = feasible_game(assets, slack)
+  var least = 0
+  _ = plan_for(game, pack_cost: 0, budget: 0) catch e {
+    least = e.message.replace(",", "").words().filter_map(word => word.to_int())[0]
+  }
+
+  expect plan_for(game, pack_cost: 0, budget: Size(least)).download == least
+  expect plan_for(game, pack_cost: 0, budget: Size(least + extra)).download <= least + extra
 }

@@ -26,8 +26,9 @@ pub fn packs_to_leave(game: Game, candidates: [Candidate], budget: Size?) -> Set
     var trial = copy left
     if not trial.remove(next) { continue }
     trial = extended(trial, settled, rivals)
-    if budget is some(most) and whole_game - size_of(candidates, trial) > most { continue }
-    left = trial
+    spared = size_of(candidates, trial)
+    is_over_budget = budget is some(most) and whole_game - spared > most
+    if not is_over_budget or spared >= size_of(candidates, left) { left = trial }
   }
 
   Set.of(left.list().map(at => candidates[at].name))
