@@ -80,6 +80,14 @@ test "files that were each edited once aren't taken for busy ones" {
   expect plan_for(game).packs == game.packs
 }
 
+test "a pack that was never edited isn't rebuilt for another pack's edits" {
+  var game = game_of("text: p=1 q=1 r=1 s=1; video: trailer=50 winter/film=50")
+  game.seasons[0] = samples.season("winter", "2027-12-01", "2028-01-31")
+  for day, path in ["p", "q", "r", "s"] { add_edits(edit game, path, [day + 1]) }
+  plan = plan_for(game)
+  expect (plan.download, plan.later_if_unchanged) == (0, 16)
+}
+
 test "a new pack has to save more than its cost" {
   var game = game_of("a: rock=80 rules=2")
   add_edits(edit game, "rules", [10, 20])
