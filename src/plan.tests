@@ -287,3 +287,16 @@ test "any budget that covers the repairs that a refusal names is accepted" (
   expect plan_for(game, pack_cost: 0, budget: Size(least)).download == least
   expect plan_for(game, pack_cost: 0, budget: Size(least + extra)).download <= least + extra
 }
+
+// So the edits that are only guessed at can lower an estimated saving, and never raise it.
+test "a current pack is only expected to change when its own files give cause" (
+  assets: List<SampleAsset>,
+  days_later: Small,
+) {
+  game = feasible_game(assets, 0)
+  forecast = Forecast(game, samples.days_from_today(days_later), 365)
+  for name, files in game.packs {
+    load = forecast.pack_load(game, name, files)
+    expect load.cost() == load.known_cost()
+  }
+}
