@@ -70,8 +70,8 @@ It exits with 1 if it refuses an input or a file fails, and with 2 for a wrong c
 
 The estimate is for one player who takes every update, if the coming days repeat the edits of the
 days just past. A seasonal asset leaves its pack after its last listed day, and a change to a
-seasonal pack waits until its season is open. Since files with no history get edited too, each
-one-off edit is also charged to a neighboring file that has had none.
+seasonal pack waits until its season is open. Since files with no history get edited too, a
+one-off edit is also charged to the next file in its pack that has had none, if there is one.
 
 It tends to be hopeful. On generated games, the saving in a fresh year fell short of it by up to 10%
 of the download without the moves, so doubt a saving that's smaller than that. The search is greedy,

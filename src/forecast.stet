@@ -4,6 +4,7 @@
 import bitset { BitSet }
 import time { Date }
 import ./game { Files, Game, Packs, Season }
+import ./rules
 
 // How many days to look back, and so ahead.
 pub type Span = Int where 1 <= it <= 3660
@@ -17,15 +18,20 @@ pub type Forecast {
 
 // A replay alone would promise that files with no edits never get one, and so overstate savings.
 // They can expect about as many as there were files edited just once (the Good-Turing estimate).
-// So each such edit is also charged to the next unedited file, in order of their paths.
+// So each such edit is also charged to the next unedited file that's in its pack and no other, in
+// order of their paths. That pack changes on that day anyway, so this can only lower a saving.
 pub fn Forecast.new(game: Game, today: Date, span: Span) -> Forecast {
-  var forecast = Forecast { today, span }, one_offs = List<Size>()
-  for path in Set.of(game.paths()).into_list().sorted() {
-    days = forecast.edit_days(game, path)
-    if days.size == 1 {
-      one_offs.append(days)
-    } else if days.is_empty() and not one_offs.is_empty() {
-      forecast.surprises[path] = replace(edit one_offs, [])
+  var forecast = Forecast { today, span }
+  copies = rules.count_copies(game.packs)
+  for _, files in game.packs {
+    var one_offs = List<Size>()
+    for path in files.keys().sorted() {
+      edits = forecast.edit_days(game, path).size
+      if edits == 1 {
+        one_offs.append(forecast.expected_edits(game, path))
+      } else if edits == 0 and copies[path] == 1 and not one_offs.is_empty() {
+        forecast.surprises[path] = replace(edit one_offs, [])
+      }
     }
   }
 
@@ -80,6 +86,19 @@ pub fn Forecast.edit_days(self, game: Game, path: Str) -> List<Size> {
   Set.of(dates.filter_map(date => @replay_day(date))).into_list()
 }
 
+// Returns the days on which a file is expected to be edited, while it's still needed.
+fn Forecast.expected_edits(self, game: Game, path: Str) -> List<Size> {
+  days_left = @days_left(game, path)
+  @edit_days(game, path).filter(day => day <= days_left)
+}
+
+// Returns for how many of the forecast's days a file is needed, which is negative if it has
+// expired.
+fn Forecast.days_left(self, game: Game, path: Str) -> Int {
+  last = last_needed(game, path) else return @span
+  min(@span, time.days_between(@today, last))
+}
+
 // Returns the last date on which a level needs the asset, if only seasonal levels do.
 pub fn last_needed(game: Game, path: Str) -> Date? {
   levels = try game.needs.get(path)
@@ -102,15 +121,13 @@ fn Forecast.next_open_day(self, season: Season, day: Size) -> Size? {
 
 // Returns what a file adds to a pack of the named season, or to a permanent pack.
 pub fn Forecast.file_load(self, game: Game, path: Str, size: Size, season_name: Text?) -> Load {
-  var until: Size = @span + 1
-  if last_needed(game, path) is some(last) {
-    // A file whose seasons are over is dead weight, which nobody will edit.
-    if last < @today { return Load { shares: [Share { until, size }] } }
-    until = min(until, time.days_between(@today, last) + 1)
-  }
+  // A file whose seasons are over is dead weight, which nobody will edit.
+  days_left = @days_left(game, path)
+  if days_left < 0 { return Load { shares: [Share { until: @span + 1, size }] } }
 
+  until: Size = days_left + 1
   season = game.seasons.first_where(season => season.name == season_name)
-  var known = @edit_days(game, path).filter(day => day < until)
+  var known = @expected_edits(game, path)
   if until <= @span { known.push(until) }
   surprises = (@surprises.get(path) else []).filter(day => day < until)
   Load {

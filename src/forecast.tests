@@ -46,11 +46,12 @@ test "a file whose season is over is dead weight" {
   expect later(game) == 11
 }
 
-test "a one-off edit is also expected of the next file that has had none" {
-  var game = game_of("a: p=1; b: q=10; c: r=100; d: s=1000")
+test "a one-off edit is also expected of the next file in its pack that has had none" {
+  var game = game_of("a: p=1 q=10 r=100 s=1000; b: p2=10000")
   add_edits(edit game, "p", [5, 5])
   add_edits(edit game, "q", [6, 7])
-  expect later(game) == 1 + 20 + 100
+  apart = packs_of("a: p=1; b: p2=10000; c: q=10; d: r=100; e: s=1000")
+  expect Forecast(game, today(), 365).later_downloads(game, apart) == 1 + 20 + 100
 }
 
 type Offset = Int where -3 <= it <= 12

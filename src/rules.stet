@@ -53,7 +53,7 @@ pub fn find_faults(game: Game, packs: Packs) -> Faults {
 }
 
 // Returns how many packs hold each path.
-fn count_copies(packs: Packs) -> Map<Text, Int> {
+pub fn count_copies(packs: Packs) -> Map<Text, Int> {
   claim every path: Text {
     (result.get(path) else 0) == packs.count((_, files) => files.has(path))
   }
