@@ -113,6 +113,14 @@ test "expiring files move to their seasons' packs" {
   expect (plan.download, plan.later, plan.later_if_unchanged) == (90, 0, 165)
 }
 
+test "a file that's busy in a season that's under way leaves a stable pack" {
+  var game = game_of("a: tree=80 winter/event=2")
+  game.history["winter/event"] = [-1, -5, -9, -13, -17].map(day => samples.days_from_today(day))
+  plan = plan_for(game)
+  expect plan.packs == packs_of("a: tree=80; winter.1: winter/event=2")
+  expect (plan.download, plan.later, plan.later_if_unchanged) == (82, 5 * 2, 5 * 82 + 80)
+}
+
 test "stable files move away from a busy one that can't" {
   var game = game_of("a: spare/log=1 tree=80")
   add_edits(edit game, "spare/log", [1, 2, 3])
