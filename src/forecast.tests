@@ -126,3 +126,18 @@ test "matches a day-by-day model" (
   expect load.known_cost() == load.cost()
   expect load.cost() == played_out(files, winter_days, [spring_day], is_winter_pack)
 }
+
+type DayCount = Int where 0 <= it <= 40
+
+test "an asset's recent pace of edits counts, however soon it expires" (
+  edited_days_ago: List<DayCount>,
+  days_left: DayCount,
+  span: Span,
+) {
+  var game = game_of("a: winter/snow=1")
+  game.seasons[0].dates[0].to = days_from_today(days_left)
+  game.history["winter/snow"] = edited_days_ago.map(days => days_from_today(-days))
+  estimate = Forecast(game, today(), span).later_downloads(game, game.packs)
+  edits = Set.of(edited_days_ago)
+  expect edits.count(days => days < min(days_left, span)) <= estimate <= min(edits.size, days_left)
+}
