@@ -13,7 +13,8 @@ pub type Span = Int where 1 <= it <= 3660
 pub type Forecast {
   pub readonly today: Date,
   pub readonly span: Span,
-  surprises: Map<Text, List<Size>> = Map(),  // edits expected of files that haven't had any
+  pub readonly update_days: BitSet = BitSet.new(),  // those on which any file's edit is replayed
+  surprises: Map<Text, List<Size>> = Map(),         // edits expected of files that haven't had any
 }
 
 // A replay alone would promise that files with no edits never get one, and so overstate savings.
@@ -22,6 +23,10 @@ pub type Forecast {
 // order of their paths. That pack changes on that day anyway, so this can only lower a saving.
 pub fn Forecast.new(game: Game, today: Date, span: Span) -> Forecast {
   var forecast = Forecast { today, span }
+  for path in game.paths() {
+    forecast.update_days.add_all(BitSet.of(forecast.edit_days(game, path)))
+  }
+
   copies = rules.count_copies(game.packs)
   for _, files in game.packs {
     var one_offs = List<Size>()
@@ -89,7 +94,17 @@ pub fn Forecast.edit_days(self, game: Game, path: Str) -> List<Size> {
 // Returns the days on which a file is expected to be edited, while it's still needed.
 fn Forecast.expected_edits(self, game: Game, path: Str) -> List<Size> {
   days_left = @days_left(game, path)
-  @edit_days(game, path).filter(day => day <= days_left)
+  edits = @edit_days(game, path)
+  in_time = edits.filter(day => day <= days_left)
+
+  // The latest edits are replayed last, when an expiring file is gone. But one with n days left can
+  // expect as many as it had in the last n.
+  missing = edits.count(day => day > @span - days_left) - in_time.size
+  if missing <= 0 { return in_time }
+
+  // They join updates that are expected anyway, where they can, so as not to overstate savings.
+  free_days = List.filled_by(days_left, at => Size(at + 1)).filter(day => not in_time.has(day))
+  in_time + free_days.sorted_by(day => not @update_days.has(day)).first_items(missing)
 }
 
 // Returns for how many of the forecast's days a file is needed, which is negative if it has

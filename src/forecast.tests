@@ -38,6 +38,15 @@ test "a seasonal pack expires for free, and gathers its edits until it opens" {
   expect later(game) == 20
 }
 
+test "an expiring file's recent edits join the updates that are expected anyway" {
+  var game = game_of("a: tree=1 winter/snow=10")
+  add_edits(edit game, "tree", [7, 14, 358, 365])
+  add_edits(edit game, "winter/snow", [358, 365])
+  expect later(game) == 2 * 11 + 3
+  add_edits(edit game, "winter/snow", [341, 342])  // Only one is within the last 24 days.
+  expect later(game) == 3 * 11 + 3
+}
+
 test "a file whose season is over is dead weight" {
   var game = game_of("a: tree=1 winter/snow=10")
   game.seasons[0] = samples.season("winter", "2026-12-01", "2027-01-06")
@@ -58,6 +67,18 @@ type Offset = Int where -3 <= it <= 12
 type Use = always | winter | spring | both | never_used
 data SampleFile { size: u8, use: Use, edits: List<Offset> }
 
+// A file whose last day is `end` is edited on its first free days, until it matches the number of
+// edits that it had in as many days just past.
+fn is_catching_up(file: SampleFile, end: Int, day: Int) -> Bool {
+  var behind = 0
+  for other in 1..=10 {
+    if file.edits.has(other) and other > 10 - end { behind += 1 }
+    if other < day or (file.edits.has(other) and other <= end) { behind -= 1 }
+  }
+
+  behind > 0
+}
+
 // Plays out a ten-day forecast one day at a time, for a single pack.
 fn played_out(files: [SampleFile], winter: [Int], spring: [Int], is_winter_pack: Bool) -> Int {
   var total = 0, is_stale = false, present = copy files
@@ -72,7 +93,8 @@ fn played_out(files: [SampleFile], winter: [Int], spring: [Int], is_winter_pack:
       }
 
       is_over = last is some(end) and end < 0
-      if last == day - 1 or (file.edits.has(day) and not is_over) { is_stale = true }
+      is_edited = file.edits.has(day) or (last is some(end) and is_catching_up(file, end, day))
+      if last == day - 1 or (is_edited and not is_over) { is_stale = true }
       if last != day - 1 { left.push(file) }
     }
 
@@ -122,7 +144,7 @@ test "matches a day-by-day model" (
   load =
     Forecast(game, today(), 10).pack_load(game, if is_winter_pack { "winter" } else { "a" }, pack)
 
-  // The files aren't in the game's packs, so none is a surprise.
+  // The files aren't in the game's packs, so there are no surprises, and no other updates to join.
   expect load.known_cost() == load.cost()
   expect load.cost() == played_out(files, winter_days, [spring_day], is_winter_pack)
 }

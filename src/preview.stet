@@ -112,8 +112,9 @@ fn notes(plan: Plan) -> List<Text> {
   forecast = plan.forecast
   paths = game.paths()
   known = Set.of(paths)
-  edit_days = Set.of(paths.flat_map(path => forecast.edit_days(game, path)))
-  var lines: List<Text> = ["Days with edits that the estimate replays: {edit_days.size}"]
+  var lines: List<Text> = [
+    "Days with edits that the estimate replays: {forecast.update_days.count()}",
+  ]
   add_note(
     edit lines,
     "Files that no level lists, left in their packs",
