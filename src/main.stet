@@ -114,6 +114,13 @@ fn run_preview(options: Options, today: Date) {
 }
 
 fn run_stage(options: Options, asked: Stage) {
+  // The code and the pack folders that are checked are the ones that the studio gave.
+  claim before disk.stage(staged, _, _) {
+    last Approval.covers(asked.approve, staged) returned true
+  }
+
+  claim before disk.stage(_, _, to) { last io.is_within(to, options.packs.path()) returned false }
+
   (packs, out) = (options.packs.path(), asked.out.path())
   if io.is_within(out, packs) { fail Refusal("{asked.out} is inside the current packs") }
   if io.exists(out) { fail Refusal("{asked.out} already exists") }

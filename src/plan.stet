@@ -28,6 +28,11 @@ pub type Plan {
 pub fn propose(take game: Game, today: Date, span: Span, policy: Policy) -> Plan {
   claim if succeeds { identical(result.game, old game) }
   claim if succeeds and policy.budget is some(budget) { result.download <= budget }
+  claim if succeeds {
+    result.later == result.forecast.later_downloads(result.game, result.packs)
+      and result.later_if_unchanged
+        == result.forecast.later_downloads(result.game, result.game.packs)
+  }
 
   refuse_if_impossible(game)
   forecast = Forecast(game, today, span)
