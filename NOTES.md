@@ -7,6 +7,18 @@
 - **What makes a pack seasonal?** The spec doesn't say. Here the seasons file lists it, or it's
   named after a season.
 - **May files that nothing needs be deleted?** This assumes not, even once their season is over.
+  The estimate still assumes that the studio deletes an asset when it expires.
+- **May a seasonal level use another season's pack while that's open?** The spec only restricts
+  permanent levels. This assumes not, so an asset that Christmas shares with winter is moved out of
+  winter's pack as a repair, even if winter's dates cover Christmas.
+- **Should an expiring file always leave a permanent pack?** Here one expiry alone doesn't move it,
+  since that would only bring the same download forward.
+- **Are `Tree` and `tree` one asset?** This assumes not, and may move both into one pack, which a disk
+  that ignores case can't hold. The alternative is to refuse such a game.
+- **Should a few bytes of a season's assets get a pack of their own?** Here they do when their pack is
+  rebuilt. Each such pack is charged `--pack-cost`, which can stop a rebuild that would have paid.
+- **Do permissions count as contents?** This assumes not, for a pack's status and for the approval
+  code. So a file that's made executable after the preview is staged that way.
 
 ## Rules that must always hold
 1. Every asset that a level needs is in exactly one pack.
@@ -32,10 +44,8 @@
   several seasons need go to permanent packs.
 - A rebuilt pack's name stays with the files that no level lists, or else with its largest part of
   the same season. New packs are named `permanent.N` or `SEASON.N`.
-- One expiry alone doesn't move a file out of a permanent pack, since that would only bring the same
-  download forward.
 - A file over the limit is refused, as is a pack whose unlisted files are over it by themselves, and
-  a `--budget` that the repairs exceed.
+  a `--budget` that's less than the cheapest repairs that the search finds.
 - A season's name has only letters, digits, `-` and `_`, and isn't `permanent`. Case is ignored when
   a pack is named after it. A season that lists a level or a pack that doesn't exist is refused, as
   is a pack that two seasons own.
@@ -47,6 +57,6 @@
 - Staging never replaces a folder. It keeps executable files executable, but doesn't keep files'
   times, or empty folders inside a pack.
 - If the copies of a duplicate differ in being executable, the one that stays in its pack decides.
-  If none stays, the one in the last pack by name does. Permissions don't count as contents, for a
-  pack's status or for the approval code.
+  If none stays, the one in the last pack by name does.
+- If staging succeeds but its last line can't be printed, it exits with 1 and the folder stays.
 - An approval code doesn't expire. It plans from its preview's date.

@@ -63,15 +63,17 @@ It exits with 1 if it refuses an input or a file fails, and with 2 for a wrong c
 | `--seasons` | JSON like [example/seasons.json](example/seasons.json), or `[]`. A level that no season lists is permanent. A pack is seasonal if a season lists it in `packs`, or if it's named after one, as `winter` and `winter.2` are. |
 | `--limit` | The largest that a pack may be, such as `200MB` or `2GiB`. |
 | `--budget` | Optional: the most that players may have to download now. |
-| `--pack-cost` | Optional: what a new pack has to save. Lower it for more and smaller packs. By default it's 10% of the limit or 1% of the game, whichever is less. |
+| `--pack-cost` | Optional: what moves have to save for each new pack, unless they're repairs. Lower it for more and smaller packs. By default it's 10% of the limit or 1% of the game, whichever is less. |
 | `--days` | Optional: how far to look back, and so ahead. By default it's 365. |
 
 ## The estimate
 
 The estimate is for one player who takes every update, if the coming days repeat the edits of the
-days just past. A seasonal asset leaves its pack after its last listed day, and a change to a
-seasonal pack waits until its season is open. Since files with no history get edited too, a
-one-off edit is also charged to the next file in its pack that has had none, if there is one.
+days just past. A seasonal asset leaves its pack after its last listed day. If that's 30 days away,
+it's expected to have at least as many edits until then as it had in the last 30. A change to a
+seasonal pack waits until its season is open. Since files with no history get edited too, a one-off
+edit is also charged to the next file by path that has had none and is only in that pack, if there
+is one. That can lower the estimated saving, but never raise it.
 
 It tends to be hopeful. On generated games, the saving in a fresh year fell short of it by up to 10%
 of the download without the moves, so doubt a saving that's smaller than that. The search is greedy,
@@ -102,7 +104,7 @@ These are **proved**:
   the moves once, with its true season, status and size. Those that they call new or changed add up
   to the download that's in the manifest and in the first row of the preview's Downloads table.
 - The current pack that's chosen to copy each file from has that file, with the plan's contents.
-- Only staging writes files, and it only starts once the approval code has passed its check.
+- Only staging writes files, and it only starts once the code that you gave has passed its check.
 
 The proofs start once the folders, the lists and the command line have been read. They stop before
 the preview's tables are laid out and printed, and before anything is copied or saved. They take two
@@ -111,11 +113,13 @@ files to be the same if their sizes and SHA-256 digests are, and don't promise t
 These are **only tested**:
 
 - Reading the folders, lists and options, and refusing those that are wrong.
-- That the search finds a plan and a useful one, and the estimate, against a day-by-day model.
+- That the search finds a plan and a useful one, and rebuilds no pack without a reason.
+- The estimate, against a day-by-day model.
 - The approval code, and the rest of the preview, including its list of moves. On generated games,
   making the listed moves has to give exactly the staged files.
 - Staging: that it copies the plan, stays out of the current packs, and leaves a whole folder or none
   after a crash or a power cut. Each file's digest is checked again as it's copied.
 
 On a game of 200,000 small files, a preview takes about 5 seconds and staging about 15. Both read
-every file, so large games take as long as the disk does.
+every file, so large games take as long as the disk does. The search's time grows with the square of
+the number of new packs, and is about 15 seconds for 16,000 of them.
