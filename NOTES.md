@@ -1,30 +1,16 @@
 # Notes
 
 ## Open questions
-- **Are the current pack folders what players already have?** The spec gives no second copy to
-  compare with, so this assumes that they are. The reported download is that of the moves alone,
-  and a needed asset that's in no pack is an error.
-- **What makes a pack seasonal?** The spec doesn't say. Here the seasons file lists it, or it's
-  named after a season.
-- **May files that nothing needs be deleted?** This assumes not, even once their season is over.
-  The estimate still assumes that the studio deletes an asset when it expires.
-- **May a seasonal level use another season's pack while that's open?** The spec only restricts
-  permanent levels. This assumes not, so an asset that Christmas shares with winter is moved out of
-  winter's pack as a repair, even if winter's dates cover Christmas.
-- **Should an expiring file always leave a permanent pack?** Here one expiry alone doesn't move it,
-  since that would only bring the same download forward.
 - **Are `Tree` and `tree` one asset?** This assumes not, and may move both into one pack, which a disk
   that ignores case can't hold. The alternative is to refuse such a game.
 - **Should a few bytes of a season's assets get a pack of their own?** Here they do when their pack is
   rebuilt. Each such pack is charged `--pack-cost`, which can stop a rebuild that would have paid.
-- **Do permissions count as contents?** This assumes not, for a pack's status and for the approval
-  code. So a file that's made executable after the preview is staged that way.
 
 ## Rules that must always hold
 1. Every asset that a level needs is in exactly one pack.
 2. No pack is over the size limit.
 3. A permanent level never depends on a seasonal pack, and a seasonal level never depends on a pack
-   of another season.
+   of another season, even if their dates overlap, since dates get changed.
 4. The reported download is exactly the total size of all new or changed packs, and the preview and
    the manifest give each pack's true status and size.
 5. No file is lost, altered or made up, and the current pack folders are never written to. Only a
@@ -35,6 +21,13 @@
    to save more than they cost.
 
 ## Other rules
+- The current pack folders are what players have. The reported download is that of the moves alone,
+  and a needed asset that's in no pack is an error.
+- Files that nothing needs aren't deleted, even once their season is over. The estimate still assumes
+  that the studio deletes an asset when it expires.
+- One expiry alone doesn't move a file, since that would only bring the same download forward.
+- Permissions don't count as contents, for a pack's status or for the approval code. So a file that's
+  made executable after the preview is staged that way.
 - Contents are compared by size and SHA-256. A pack that's only renamed counts as new, and one that's
   removed costs nothing. Sizes are those of the files, with no compression or headers.
 - A needed asset with identical copies in several packs keeps one. A pack is only rebuilt for that
