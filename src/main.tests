@@ -248,6 +248,39 @@ test "staging never writes into the packs or over a folder" with scenarios {
   })
 }
 
+test "two busy assets whose paths differ only in case are refused" with scenarios {
+  with_game(() => {
+    write_file("packs/music/Rules", "R".repeat(20))
+    write_file("levels.csv", levels_csv + "\ntown,Rules")
+    write_file("history.csv", history_csv + [3, 6, 9].map(n => "\n2026-0{n}-01,Rules").join(""))
+    expect run_preview_command() == refused(
+      "Rules in pack music would clash with rules in pack base on a disk that ignores case: rename one"
+    )
+  })
+}
+
+test "staging refuses a file whose path, ignoring case, is the folder of an asset" with scenarios {
+  with_game(() => {
+    command = approved_command()
+    write_file("packs/music/ART", "x")
+    expect run_command(command) == refused(
+      "ART in pack music would clash with art/tree in pack base on a disk that ignores case: rename one"
+    )
+    expect not scenarios.main_host().edit_disk(fake => fake.is_folder("out"))
+  })
+}
+
+test "folders, and files that no level lists, may differ only in case" with scenarios {
+  with_game(() => {
+    pack = each("base", "music")
+    paths: List<Text> = ["base/README.txt", "{pack}/readme.txt", "{pack}/Art/oak"]
+    for path in paths { write_file("packs/{path}", path) }
+    write_file("levels.csv", levels_csv + "\ntown,Art/oak")
+    expect run_command(approved_command()).exit_code == 0
+    for path in paths { expect read_file("out/packs/{path}") == path }
+  })
+}
+
 const staged_reader = "preview --packs out/packs --levels levels.csv --history history.csv --seasons seasons.json --limit 1kB --today 2027-01-07"
 
 test "whatever fails, the staged folder is whole or missing" with scenarios {
