@@ -1,6 +1,7 @@
 // A plan is the only thing that's previewed or staged, and only this module can make one.
 import time { Date }
 import ./arrange { Policy }
+import ./clashes
 import ./forecast { Forecast, Span }
 import ./game { Game, Packs, Refusal, are_holders, belongs_to, total_size }
 import ./inputs { Need, SeasonEntry }
@@ -17,6 +18,7 @@ pub type Plan {
   claim rules.has_each_asset_once(@game, @packs)
   claim rules.fits_limit(@game, @packs)
   claim rules.respects_seasons(@game, @packs)
+  claim clashes.has_no_clash(@game, @game.packs) and clashes.has_no_clash(@game, @packs)
   claim rules.keeps_files(@game.packs, @packs) and rules.keeps_files(@packs, @game.packs)
   claim rules.keeps_unlisted_in_place(@game, @game.packs, @packs)
   claim rules.keeps_unlisted_in_place(@game, @packs, @game.packs)

@@ -308,3 +308,56 @@ test "a current pack is only expected to change when its own files give cause" (
     expect load.cost() == load.known_cost()
   }
 }
+
+// A disk that ignores case takes spellings with the same number for one name.
+table Spelling | text: Str  | number: Int {
+  lower        | "e"        | 1
+  upper        | "E"        | 1
+  padded       | "e "       | 1
+  lower_acute  | "é"        | 2
+  upper_acute  | "É"        | 2
+  combining    | "e\u{301}" | 2
+  longer       | "ee"       | 3
+}
+
+type Spellings = List<Spelling> where 1 <= it.size <= 3
+data SamplePath { names: Spellings, is_needed: Bool, place: Place }
+
+// A longer list would nearly always have a clash.
+type SamplePaths = List<SamplePath> where it.size <= 5
+
+fn SamplePath.text(self) -> Text { @names.map(name => name.text).join("/") }
+
+test "a game is refused just when a needed asset clashes with a file, ignoring case" (
+  files: SamplePaths,
+) {
+  var game = game_of("a:")
+  for file in files {
+    edit pack = game.packs.get_or_insert(file.place.folder, Files())
+    pack[file.text()] = Contents { size: 1, digest: [0; 32] }
+    if file.is_needed {
+      game.needs[file.text()] = [Level { name: "town", seasons: [] }]
+    }
+  }
+
+  var reasons = List<Text>()
+  for first in files {
+    for second in files {
+      start = second.names.first_items(first.names.size)
+      if first.text() != second.text()
+          and (game.needs.has(first.text()) or game.needs.has(second.text()))
+          and first.names.map(name => name.number) == start.map(name => name.number) {
+        one = "{first.text()} in pack {first.place.folder}"
+        other = "{second.text()} in pack {second.place.folder}"
+        reasons.push("{one} would clash with {other} on a disk that ignores case: rename one")
+      }
+    }
+  }
+
+  _ = plan_for(game) catch e {
+    expect reasons.has(e.message)
+    return
+  }
+
+  expect reasons.is_empty()
+}
