@@ -1,8 +1,6 @@
 # Notes
 
 ## Open questions
-- **Are `Tree` and `tree` one asset?** This assumes not, and may move both into one pack, which a disk
-  that ignores case can't hold. The alternative is to refuse such a game.
 - **Should a few bytes of a season's assets get a pack of their own?** Here they do when their pack is
   rebuilt. Each such pack is charged `--pack-cost`, which can stop a rebuild that would have paid.
 
@@ -19,6 +17,7 @@
 6. What's staged is the arrangement that was approved, whole, or nothing.
 7. If the current packs already keep rules 1 to 3, moves are only proposed when they're estimated
    to save more than they cost.
+8. No move puts a file where it would clash with another on a disk that ignores case.
 
 ## Other rules
 - The current pack folders are what players have. The reported download is that of the moves alone,
@@ -45,8 +44,9 @@
 - A season's first and last days are both included, and it doesn't recur unless its dates say so.
 - Today is the date in UTC. Edits after it, and edits of files that are in no pack, are ignored.
 - Hidden names beside the pack folders are skipped, and other loose files there are refused. So are
-  links and special files in a pack, and a needed path that's a file in one pack and a folder in
-  another.
+  links and special files in a pack.
+- To find clashes, each name in a path is compared as new packs' names are. Besides case, that ignores
+  whitespace at either end, and whether an accented letter is written as one character or two.
 - Staging never replaces a folder. It keeps executable files executable, but doesn't keep files'
   times, or empty folders inside a pack.
 - If the copies of a duplicate differ in being executable, the one that stays in its pack decides.

@@ -66,6 +66,10 @@ It exits with 1 if it refuses an input or a file fails, and with 2 for a wrong c
 | `--pack-cost` | Optional: what moves have to save for each new pack, unless they're repairs. Lower it for more and smaller packs. By default it's 10% of the limit or 1% of the game, whichever is less. |
 | `--days` | Optional: how far to look back, and so ahead. By default it's 365. |
 
+Two files clash if their paths differ only in case, or if, ignoring case, one's path is a folder of
+the other's, as with `ui/Map` and `UI/map/north`. They may be in one pack or in two. If a level needs
+either, the game is refused. Folders may differ only in case, and lists name assets by exact paths.
+
 ## The estimate
 
 The estimate is for one player who takes every update, if the coming days repeat the edits of the
@@ -99,6 +103,8 @@ These are **proved**:
   that you gave. No row of the levels file is skipped, and each level has exactly the seasons that
   list it. So if a level needs an asset from a season's pack, that season lists it and no other does.
 - A pack is seasonal exactly when a season lists it, or it's named after one.
+- No needed asset clashes with another file, before or after a plan's moves, and the check for that
+  refuses only games that have such a clash.
 - A plan's download is exactly the total size of its new or changed packs.
 - The manifest's JSON and the cells of the preview's Packs table give each pack from before or after
   the moves once, with its true season, status and size. Those that they call new or changed add up
@@ -113,6 +119,7 @@ files to be the same if their sizes and SHA-256 digests are, and don't promise t
 These are **only tested**:
 
 - Reading the folders, lists and options, and refusing those that are wrong.
+- Splitting a path into names, and which names are the same when case is ignored.
 - That the search finds a plan and a useful one, and rebuilds no pack without a reason.
 - The estimate, against a day-by-day model.
 - The approval code, and the rest of the preview, including its list of moves. On generated games,

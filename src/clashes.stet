@@ -1,6 +1,6 @@
 // The rule that files have to be told apart on a disk that ignores case.
 import unicode
-import ./game { Game, Packs }
+import ./game { Game, Packs, Refusal, holders_of }
 
 // Returns the names in a path, each as such a disk would compare it.
 fn name_keys(path: Str) -> List<Text> { path.split('/').map(name => unicode.name_key(name)) }
@@ -24,5 +24,82 @@ pub spec fn has_no_clash(game: Game, packs: Packs) -> Bool {
         every other, _ in others { not is_clash(game, path, other) }
       }
     }
+  }
+}
+
+pub fn refuse_clashes(game: Game) {
+  claim succeeds == has_no_clash(game, game.packs)
+
+  holders = holders_of(game.packs)
+  paths = holders.keys()
+  spellings = spellings_of(game, paths)
+  for at, other in paths {
+    invariant every done in paths[..at] {
+      every _, path in spellings { not is_clash(game, path, done) }
+    }
+
+    if find_clash(game, spellings, other) is some(path) {
+      fail Refusal(
+        "{path} in pack {holders[path]} would clash with {other} in pack {holders[other]} on a disk that ignores case: rename one"
+      )
+    }
+  }
+
+  prove every path in paths {
+    every other in paths { not is_clash(game, path, other) }
+  } by {
+    one_spelling_will_do(game, spellings[name_keys(path)], path, other)
+  }
+}
+
+// Returns a path that clashes with `other`, or with one of its folders.
+fn find_clash(game: Game, spellings: Map<List<Text>, Text>, other: Text) -> Text? {
+  proved require every keys, path in spellings { name_keys(path) == keys }
+  claim match result {
+    some(path) => spellings.get(name_keys(path)) == path and is_clash(game, path, other)
+    none => every _, path in spellings { not is_clash(game, path, other) }
+  }
+
+  keys = name_keys(other)
+  for depth in 0..keys.size + 1 {
+    invariant every start, path in spellings {
+      if start.size < depth { not is_clash(game, path, other) }
+    }
+
+    path = spellings.get(keys[..depth]) else continue
+    if path != other and (game.needs.has(path) or game.needs.has(other)) { return path }
+  }
+
+  none
+}
+
+// Returns one of the paths that have each list of keys: a needed one, if there is one.
+fn spellings_of(game: Game, paths: [Text]) -> Map<List<Text>, Text> {
+  claim are_spellings(result, game, paths)
+
+  var spellings = Map<List<Text>, Text>()
+  for at, path in paths {
+    invariant are_spellings(spellings, game, paths[..at])
+
+    keys = name_keys(path)
+    if game.needs.has(path) or not spellings.has(keys) { spellings[keys] = path }
+  }
+
+  spellings
+}
+
+spec fn are_spellings(spellings: Map<List<Text>, Text>, game: Game, paths: [Text]) -> Bool {
+  are_real = every keys, path in spellings { paths.has(path) and name_keys(path) == keys }
+  are_real and every path in paths {
+    spellings.get(name_keys(path)) is some(chosen)
+      and (game.needs.has(chosen) or not game.needs.has(path))
+  }
+}
+
+// A clash with a spelling that wasn't chosen means that the chosen one has a clash too.
+proof fn one_spelling_will_do(game: Game, chosen: Text, path: Text, other: Text) {
+  require name_keys(chosen) == name_keys(path), game.needs.has(chosen) or not game.needs.has(path)
+  claim if is_clash(game, path, other) {
+    is_clash(game, chosen, other) or is_clash(game, chosen, path)
   }
 }

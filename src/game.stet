@@ -45,6 +45,7 @@ pub fn Game.paths(self) -> List<Text> { @packs.map((_, files) => files.keys()).j
 // Returns a pack that holds each path.
 pub fn holders_of(packs: Packs) -> Map<Text, Text> {
   claim are_holders(result, packs)
+  claim every path, name in result { packs.has(name) and packs[name].has(path) }
 
   var holders = Map<Text, Text>()
   for name, files in packs {

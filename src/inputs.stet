@@ -214,17 +214,4 @@ fn check_assets(game: Game) {
       fail Refusal("level {levels[0].name} needs {path}, which isn't in any pack")
     }
   }
-
-  // A file and a folder with one name couldn't be moved into the same pack.
-  for path, _ in first_copies {
-    for at, byte in path.bytes {
-      if byte != '/' { continue }
-      folder = path[..at]
-      if first_copies.has(folder) and (game.needs.has(path) or game.needs.has(folder)) {
-        fail Refusal(
-          "{folder} is a file in one pack, and the folder of {path} in another: rename one"
-        )
-      }
-    }
-  }
 }

@@ -46,11 +46,6 @@ test "assets have to be there, in one version" {
   expect refusal("a: tree=1 snow=2; b: snow=3")
     == "packs a and b have different versions of snow: remove one"
   expect refusal("a: tree=1 snow=2 readme=1; b: snow=2 readme=2") == "accepted"
-  expect refusal("a: tree=1 snow=2; b: snow/flake=1")
-    == "snow is a file in one pack, and the folder of snow/flake in another: rename one"
-  expect refusal("a: tree=1 snow=2 art=1; b: art/sky=1", levels: levels_csv + "town,art/sky\n")
-    == "art is a file in one pack, and the folder of art/sky in another: rename one"
-  expect refusal("a: tree=1 snow=2 art=1; b: art/sky=1") == "accepted"
 }
 
 test "a misspelling in the seasons file is refused" {

@@ -36,6 +36,7 @@ pub fn propose(take game: Game, today: Date, span: Span, policy: Policy) -> Plan
         == result.forecast.later_downloads(result.game, result.game.packs)
   }
 
+  clashes.refuse_clashes(game)
   refuse_if_impossible(game)
   forecast = Forecast(game, today, span)
   packs = arrange.arrange(game, forecast, policy)

@@ -63,6 +63,24 @@ test "a game that can't keep the limit is refused" {
   expect plan_for(game_of("a: sky=100; b: spare/x=60 spare/y=40")).download == 0
 }
 
+test "a file can't be the folder of another, if a level needs either" {
+  var game = game_of("a: spare/art=1; b: spare/art/sky=1")
+  expect plan_for(game).packs == game.packs
+
+  game.needs[each("spare/art", "spare/art/sky")] = [Level { name: "town", seasons: [] }]
+  expect plan_for(game) fails Refusal {
+    message: "spare/art in pack a would clash with spare/art/sky in pack b on a disk that ignores case: rename one",
+  }
+}
+
+test "a clash between files that no level lists doesn't hide one with a needed asset" {
+  var game = game_of("a: spare/ÉTÉ=1 spare/été=1; b: spare/Été=1 spare/étÉ/sun=1")
+  expect plan_for(game).packs == game.packs
+
+  game.needs[game.paths()[each(0..4)]] = [Level { name: "town", seasons: [] }]
+  expect plan_for(game) fails Refusal { .. }
+}
+
 test "a busy file leaves a stable pack once that pays for itself" {
   var game = game_of("a: rock=40 rules=2 tree=40; b: sky=50")
   add_edits(edit game, "rules", [10])
