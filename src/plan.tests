@@ -1,4 +1,4 @@
-import ./game { Contents, Files, Level }
+import ./game { Contents, Files, Level, Period, Season }
 import ./samples { add_edits, game_of, packs_of, today }
 
 fn plan_for(game: Game, pack_cost: Size = 10, budget: Size? = none) -> Plan {
@@ -178,6 +178,47 @@ test "a refusal names the cheaper repair that an optional move leads to" {
   expect plan_for(game, pack_cost: 0, budget: 0) fails Refusal {
     message: "the cheapest repairs that were found take 10 bytes, which is over the budget",
   }
+}
+
+// Gives the assets to a new season, which is open in this month of 2027 and of 2028.
+fn add_event(edit game: Game, name: Str, month: Int, paths: [Text]) {
+  dates = [2027, 2028].map(year => Period {
+    from: samples.date("{year}-{month.zero_pad(2)}-10"),
+    to: samples.date("{year}-{month.zero_pad(2)}-20"),
+  })
+
+  game.seasons.push(Season { name, dates })
+  for path in paths { game.needs[path] = [Level { name, seasons: [name] }] }
+}
+
+// Returns the days of edits that were 30 days apart, the last of them today.
+fn monthly(edits: Size) -> List<Int> { List.filled_by(edits, at => 365 - 30 * at) }
+
+// Makes a game whose pack ui has an atlas, a busy price list and a badge for each of 12 events.
+fn badge_game() -> Game {
+  badges = List.filled_by(12, at => "badge{at + 1}=10").join(" ")
+  var game = game_of("ui: atlas=2000 prices=50 {badges}", pack_limit: 20_000)
+  for month in 1..=12 {
+    add_event(edit game, "event{month}", month, ["badge{month}"])
+  }
+
+  add_edits(edit game, "prices", monthly(12))
+  game
+}
+
+test "twelve small badges don't stop a large saving" {
+  plan = plan_for(badge_game(), pack_cost: 2000)
+  expect (plan.download, plan.later, plan.later_if_unchanged) == (2170, 600, 26_040)
+  expect plan.packs.size == 2 and plan.packs["permanent.1"].keys() == ["prices"]
+}
+
+test "a season's stable assets get a pack if together they're as large as the pack cost" {
+  var game = game_of("ui: atlas=1000 egg=99 prices=20 sled=60 snow=40", pack_limit: 20_000)
+  add_event(edit game, "easter", 4, ["egg"])
+  add_event(edit game, "yule", 12, ["sled", "snow"])
+  add_edits(edit game, "prices", monthly(6))
+  expect plan_for(game, pack_cost: 100).packs
+    == packs_of("ui: atlas=1000 egg=99; permanent.1: prices=20; yule.1: sled=60 snow=40")
 }
 
 type Small = Int where 0 <= it <= 40
