@@ -1,8 +1,9 @@
 # Notes
 
 ## Open questions
-- **Should a few bytes of a season's assets get a pack of their own?** Here they do when their pack is
-  rebuilt. Each such pack is charged `--pack-cost`, which can stop a rebuild that would have paid.
+- **May a season's small assets be kept in a permanent pack that would otherwise be unchanged?** This
+  assumes not, since players would have to download it. So a new pack of their season is only compared
+  with the permanent packs that are new or rebuilt.
 
 ## Rules that must always hold
 1. Every asset that a level needs is in exactly one pack.
@@ -32,8 +33,9 @@
 - A needed asset with identical copies in several packs keeps one. A pack is only rebuilt for that
   if it leaves another as it is. The choice is greedy, so it's not always the cheapest repair.
   Copies that differ are refused.
-- When a pack is rebuilt, assets that only one season needs go to that season's packs. Those that
-  several seasons need go to permanent packs.
+- When a pack is rebuilt, assets that several seasons need go to permanent packs.
+- A season's total in a rebuilt pack leaves out the spare copies that are dropped from it. If it's
+  under the pack cost, the busy assets may get a pack while the stable ones stay, if that costs less.
 - A rebuilt pack's name stays with the files that no level lists, or else with its largest part of
   the same season. New packs are named `permanent.N` or `SEASON.N`.
 - A file over the limit is refused, as is a pack whose unlisted files are over it by themselves, and

@@ -70,6 +70,15 @@ Two files clash if their paths differ only in case, or if, ignoring case, one's 
 the other's, as with `ui/Map` and `UI/map/north`. They may be in one pack or in two. If a level needs
 either, the game is refused. Folders may differ only in case, and lists name assets by exact paths.
 
+## Where seasonal assets go
+
+When a permanent pack is rebuilt, its assets that only one season needs are added up, season by
+season. If they come to at least the pack cost, they go to that season's packs. If they come to less,
+they only get a new pack of their season where that saves more than the pack cost over keeping them
+in a permanent pack. Otherwise they're arranged like permanent assets, or join a pack of their season
+that players are downloading anyway. Assets that have to leave another season's pack go to their own
+season's, however small they are.
+
 ## The estimate
 
 The estimate is for one player who takes every update, if the coming days repeat the edits of the
@@ -121,6 +130,7 @@ These are **only tested**:
 - Reading the folders, lists and options, and refusing those that are wrong.
 - Splitting a path into names, and which names are the same when case is ignored.
 - That the search finds a plan and a useful one, and rebuilds no pack without a reason.
+- Where seasonal assets go, and that small ones only get a pack that pays.
 - The estimate, against a day-by-day model.
 - The approval code, and the rest of the preview, including its list of moves. On generated games,
   making the listed moves has to give exactly the staged files.

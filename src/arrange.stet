@@ -5,7 +5,8 @@
 import unicode
 import ./forecast { Forecast, Load }
 import ./game { Files, Game, Packs, permanent_prefix, total_size }
-import ./groups { Group }
+import ./groups { Group, Guest }
+import ./guests
 import ./rules
 import ./selection { Candidate }
 
@@ -42,15 +43,15 @@ pub fn arrange(game: Game, forecast: Forecast, policy: Policy) -> Packs {
     }
   }
 
-  add_groups(edit packs, game, groups.merge(regrouped, game.pack_limit, policy.pack_cost))
+  regrouped = groups.merge(regrouped, game.pack_limit, policy.pack_cost)
+  guests.settle(edit regrouped, game.pack_limit, policy.pack_cost)
+  add_groups(edit packs, game, regrouped)
   packs
 }
 
-// Returns what rebuilding a pack as `parts` saves later, less what it costs now. Each new pack
-// is charged in full, which covers whatever merging it into another may cost.
+// Returns what rebuilding a pack as `parts` saves later, less what it costs now.
 fn gain_from(current: Load, parts: [Group], policy: Policy) -> i128 {
-  saving = current.cost() - parts.sum(part => part.load.cost())
-  i128(saving - current.size()) - i128(policy.pack_cost) * parts.count(part => part.name is none)
+  i128(current.cost() - current.size()) - groups.total_cost(parts, policy.pack_cost)
 }
 
 // Keeps one copy of each needed asset: in a pack that's left as it is, or else in the largest one
@@ -72,16 +73,46 @@ fn home_season(game: Game, path: Str) -> Text? {
   if levels.all(level => level.seasons == levels[0].seasons) { season } else { none }
 }
 
+// Returns the seasons whose assets are guests in this pack: if it's permanent, those that come to
+// less than the pack cost.
+fn small_seasons(game: Game, policy: Policy, name: Str, files: Files) -> Set<Text> {
+  if game.season_of(name) is not none { return Set() }
+
+  var sizes = Map<Text, Int>()
+  for path, contents in files {
+    if game.needs.has(path) and home_season(game, path) is some(season) {
+      sizes.get_or_insert(season, 0) += contents.size
+    }
+  }
+
+  Set.of(sizes.filter((_, size) => size < policy.pack_cost).keys())
+}
+
 // Returns an item for each file that may move. Nobody has said who uses the files that no level
 // lists, so they come first, as one item that's tied to their pack.
-fn items_of(game: Game, forecast: Forecast, name: Str, files: Files) -> List<Group> {
-  var fixed = Group { files: [], load: Load.empty(), season: game.season_of(name), name }
+fn items_of(
+  game: Game,
+  forecast: Forecast,
+  policy: Policy,
+  name: Str,
+  files: Files,
+) -> List<Group> {
+  small = small_seasons(game, policy, name, files)
+  var fixed = Group { season: game.season_of(name), name }
   var movable = List<Group>()
   for path in files.keys().sorted() {
     is_needed = game.needs.has(path)
     season = if is_needed { home_season(game, path) } else { fixed.season }
-    load = forecast.file_load(game, path, files[path].size, season)
-    item = Group { files: [(path, files[path])], load, season }
+    contents = files[path]
+    load = forecast.file_load(game, path, contents.size, season)
+    item = if season is some(home) and small.has(home) {
+      if_permanent = forecast.file_load(game, path, contents.size, none)
+      guest = Guest { file: (path, contents), season: home, if_permanent, if_seasonal: load }
+      Group.of_guests([guest], none)
+    } else {
+      Group { season, files: [(path, contents)], load, load_without_guests: load }
+    }
+
     if is_needed { movable.push(item) } else { fixed.absorb(item) }
   }
 
@@ -91,22 +122,44 @@ fn items_of(game: Game, forecast: Forecast, name: Str, files: Files) -> List<Gro
 
 // Divides one pack's files into groups that keep the rules, and that change at different times.
 fn regroup(game: Game, forecast: Forecast, policy: Policy, name: Str, files: Files) -> List<Group> {
-  var parts = List<Group>()
-  for _, items in items_of(game, forecast, name, files).group_by(item => item.season) {
-    for alike in groups.separate(items, policy.pack_cost) {
-      parts.append(groups.fill(alike, game.pack_limit))
+  (limit, pack_cost) = (game.pack_limit, policy.pack_cost)
+  items = items_of(game, forecast, policy, name, files)
+  var parts = divide(items, limit, pack_cost)
+  leaving = guests.seasons_worth_a_pack(parts, pack_cost)
+  keep_name(edit parts, game, name)
+
+  // Once those guests have left, the rest may be better divided in another way.
+  if not leaving.is_empty() {
+    var apart = divide(items.map(item => guests.at_home(item, leaving)), limit, pack_cost)
+    keep_name(edit apart, game, name)
+    guests.settle(edit apart, limit, pack_cost)
+    if apart.any(part => part.name is not none)
+        and groups.total_cost(apart, pack_cost) <= groups.total_cost(parts, pack_cost) {
+      return apart
     }
   }
 
-  // The largest group that can keep the pack's name does, so that few files move.
+  guests.settle(edit parts, limit, pack_cost)
+  parts
+}
+
+fn divide(items: [Group], limit: Size, pack_cost: Size) -> List<Group> {
+  var parts = List<Group>()
+  for _, of_season in items.group_by(item => item.season) {
+    for alike in groups.separate(of_season, pack_cost) { parts.append(groups.fill(alike, limit)) }
+  }
+
+  parts
+}
+
+// The largest group that can keep the pack's name does, so that few files move.
+fn keep_name(edit parts: List<Group>, game: Game, name: Str) {
   season = game.season_of(name)
   if parts.all(part => part.name is none)
       and parts.find_max_by(part => (part.season == season, part.size())) is some(at)
       and parts[at].season == season {
     parts[at].name = name
   }
-
-  parts
 }
 
 fn add_groups(edit packs: Packs, game: Game, take regrouped: List<Group>) {
@@ -114,7 +167,8 @@ fn add_groups(edit packs: Packs, game: Game, take regrouped: List<Group>) {
   var taken = Set.of(game.packs.map((name, _) => unicode.name_key(name)))
   for group in take regrouped {
     name = group.name else new_name(edit taken, group.season else permanent_prefix)
-    packs[name] = Map.of_pairs(group.files.sorted_by(file => file.0[..]))
+    files = group.files + group.guests.map(guest => guest.file)
+    packs[name] = Map.of_pairs(files.sorted_by(file => file.0[..]))
   }
 }
 

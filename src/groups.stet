@@ -2,11 +2,25 @@
 import ./forecast { Load }
 import ./game { Contents }
 
+// A seasonal asset that may be in either a permanent pack or one of its season's.
+pub data Guest { file: (Text, Contents), season: Text, if_permanent: Load, if_seasonal: Load }
+
 pub data Group {
-  files: List<(Text, Contents)>,
-  load: Load,
   season: Text?,
-  name: Text? = none,  // the current pack whose name this group keeps
+  name: Text? = none,                  // the current pack whose name this group keeps
+  files: List<(Text, Contents)> = [],  // all but the guests
+  guests: List<Guest> = [],
+  load: Load = Load.empty(),
+  load_without_guests: Load = Load.empty(),
+}
+
+pub fn Group.of_guests(guests: [Guest], season: Text?) -> Group {
+  var group = Group { season, guests }
+  for guest in guests {
+    group.load.add(if season is none { guest.if_permanent } else { guest.if_seasonal })
+  }
+
+  group
 }
 
 pub fn Group.size(self) -> Int { @load.size() }
@@ -15,8 +29,17 @@ pub fn Group.absorb(edit self, take other: Group) {
   require @season == other.season and (@name is none or other.name is none)
 
   @load.add(other.load)
+  @load_without_guests.add(other.load_without_guests)
   if other.name is not none { @name = other.name }
   @files.append(take other.files)
+  @guests.append(take other.guests)
+}
+
+// Returns what the groups cost later, with each new pack charged in full. That covers whatever
+// merging it into another may cost.
+pub fn total_cost(groups: [Group], pack_cost: Size) -> i128 {
+  i128(groups.sum(group => group.load.cost()))
+    + i128(pack_cost) * groups.count(group => group.name is none)
 }
 
 // Gathers items of one season, each into the first group that has room. Items come in order of
@@ -98,11 +121,7 @@ pub fn merge(take groups: List<Group>, limit: Size, pack_cost: Size) -> List<Gro
 
   unnamed.sort_by(group => -group.size())
   for group in take unnamed {
-    hosts = List
-      .filled_by(merged.size, at => at)
-      .filter(at => merged[at].season == group.season and merged[at].size() <= limit - group.size())
-      .map(at => (cost_of_joining(merged[at].load, group.load), at))
-    if hosts.min() is some((cost, at)) and cost <= pack_cost {
+    if cheapest_host(merged, group, limit) is some((cost, at)) and cost <= pack_cost {
       merged[at].absorb(group)
     } else {
       merged.push(group)
@@ -112,7 +131,16 @@ pub fn merge(take groups: List<Group>, limit: Size, pack_cost: Size) -> List<Gro
   merged
 }
 
-fn cost_of_joining(first: Load, second: Load) -> Int {
+// Returns what it costs to add `group` to one of its season that has room, and that one's position.
+pub fn cheapest_host(hosts: [Group], group: Group, limit: Size) -> (Int, Size)? {
+  List
+    .filled_by(hosts.size, at => Size(at))
+    .filter(at => hosts[at].season == group.season and hosts[at].size() <= limit - group.size())
+    .map(at => (cost_of_joining(hosts[at].load, group.load), at))
+    .min()
+}
+
+pub fn cost_of_joining(first: Load, second: Load) -> Int {
   var joined = copy first
   joined.add(second)
   joined.cost() - first.cost() - second.cost()

@@ -221,6 +221,77 @@ test "a season's stable assets get a pack if together they're as large as the pa
     == packs_of("ui: atlas=1000 egg=99; permanent.1: prices=20; yule.1: sled=60 snow=40")
 }
 
+test "badges that expire or change share one pack, where a pack for each would stop the saving" {
+  var game = badge_game()
+  are_expiring = each(true, false)
+  for month in 1..=12 {
+    if are_expiring {
+      game.seasons[month + 1].dates.truncate(1)
+    } else {
+      add_edits(edit game, "badge{month}", [month, month + 12])
+    }
+  }
+
+  plan = plan_for(game, pack_cost: 4000)
+  expect plan.packs.size == 2 and plan.packs["ui"].keys() == ["atlas"]
+}
+
+// Makes a game in which only yule needs the paths in "yule/", and yule/snow has this many edits.
+fn snow_game(packs: Str, edits: Size = 6, limit: Size = 20_000) -> Game {
+  var game = game_of(packs, limit)
+  add_event(edit game, "yule", 12, game.paths().filter(path => path.starts_with("yule/")))
+  add_edits(edit game, "yule/snow", monthly(edits))
+  game
+}
+
+test "a small, busy asset gets a pack of its season, and takes the season's others along" {
+  sled = each("", "yule/sled=60")
+  expect plan_for(snow_game("ui: atlas=1000 yule/snow=40 {sled}"), pack_cost: 500).packs
+    == packs_of("ui: atlas=1000; yule.1: yule/snow=40 {sled}")
+}
+
+test "a stable asset stays behind if it would cost more in its season's pack than that saves" {
+  expect plan_for(snow_game("ui: atlas=1000 yule/snow=40 yule/sled=400"), pack_cost: 500).packs
+    == packs_of("ui: atlas=1000 yule/sled=400; yule.1: yule/snow=40")
+}
+
+test "a small asset's own pack has to save more than the pack cost over any rebuilt permanent one" {
+  var game = snow_game(
+    each(
+      "ui: atlas=1000 prices=20 yule/snow=40; map: sky=1000 rules=0",
+      "ui: atlas=1000 yule/snow=40; map: sky=1000 prices=20 rules=0",
+    )
+  )
+  for path in ["prices", "rules"] { add_edits(edit game, path, monthly(6)) }
+  rest = "ui: atlas=1000; map: sky=1000; permanent.1: prices=20 rules=0"
+  expect plan_for(game, pack_cost: 199).packs == packs_of("{rest}; yule.1: yule/snow=40")
+  expect plan_for(game, pack_cost: 200).packs == packs_of("{rest} yule/snow=40")
+}
+
+test "a small asset that has to leave another season's pack goes to its own season's" {
+  expect plan_for(game_of("winter: spring/egg=39 winter/sled=60 tree=1"), pack_cost: 500).packs
+    == packs_of("winter: winter/sled=60; spring.1: spring/egg=39; permanent.1: tree=1")
+}
+
+test "a small, expiring asset joins its season's pack only if that's downloaded anyway" {
+  packs = "a: p=60 q=60 winter/snow=5; winter: winter/sled=6"
+  expect plan_for(game_of(packs), pack_cost: 500).packs["a"].has("winter/snow")
+  expect plan_for(game_of("{packs} tree=1"), pack_cost: 500).packs["winter"]
+    == samples.files_of("winter/sled=6 winter/snow=5")
+}
+
+test "a small, stable asset that doesn't fit goes where a permanent one would" {
+  expect plan_for(snow_game("ui: atlas=100 yule/sled=5", limit: 100)).packs
+    == packs_of("ui: atlas=100; permanent.1: yule/sled=5")
+}
+
+test "a pack of nothing but small seasonal assets keeps the stable ones" {
+  size = each(40, 400)
+  var game = snow_game("ui: egg=300 yule/snow={size}")
+  add_event(edit game, "easter", 4, ["egg"])
+  expect plan_for(game, pack_cost: 500).packs == packs_of("ui: egg=300; yule.1: yule/snow={size}")
+}
+
 type Small = Int where 0 <= it <= 40
 type Day = Int where 0 <= it <= 6
 type Use = town | rink | meadow | rink_and_meadow | town_and_rink | fair | unlisted
