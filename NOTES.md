@@ -32,7 +32,8 @@
   removed costs nothing. Sizes are those of the files, with no compression or headers.
 - A needed asset with identical copies in several packs keeps one. A pack is only rebuilt for that
   if it leaves another as it is. The choice is greedy, so it's not always the cheapest repair.
-  Copies that differ are refused.
+  Copies that differ are refused. The pack that's left isn't then rebuilt just because its small
+  seasonal assets could join one that's downloaded anyway.
 - When a pack is rebuilt, assets that several seasons need go to permanent packs.
 - A season's total in a rebuilt pack leaves out the spare copies that are dropped from it. If it's
   under the pack cost, the busy assets may get a pack while the stable ones stay, if that costs less.

@@ -76,8 +76,8 @@ When a permanent pack is rebuilt, its assets that only one season needs are adde
 season. If they come to at least the pack cost, they go to that season's packs. If they come to less,
 they only get a new pack of their season where that saves more than the pack cost over keeping them
 in a permanent pack. Otherwise they're arranged like permanent assets, or join a pack of their season
-that players are downloading anyway. Assets that have to leave another season's pack go to their own
-season's, however small they are.
+that players are downloading anyway. A pack that they don't get isn't counted against the rebuild.
+Assets that have to leave another season's pack go to their own season's, however small they are.
 
 ## The estimate
 

@@ -25,12 +25,16 @@ pub fn usual_pack_cost(game: Game) -> Size {
 pub fn arrange(game: Game, forecast: Forecast, policy: Policy) -> Packs {
   faults = rules.find_faults(game, game.packs)
   broken = Set.of(faults.oversized + faults.out_of_season)
-  var candidates = List<Candidate>()
+  var candidates = List<Candidate>(), undecided = List<Rebuild>()
   for name, files in game.packs {
     if broken.has(name) { continue }
     current = forecast.pack_load(game, name, files)
-    gain = gain_from(current, regroup(game, forecast, policy, name, files), policy)
+    parts = regroup(game, forecast, policy, name, files)
+    gain = gain_from(current, parts, policy)
     candidates.push(Candidate { name, size: current.size(), gain })
+    if gain <= 0 and parts.any(part => not part.guests.is_empty()) {
+      undecided.push(Rebuild { name, current, parts })
+    }
   }
 
   left = selection.packs_to_leave(game, candidates, policy.budget)
@@ -43,10 +47,50 @@ pub fn arrange(game: Game, forecast: Forecast, policy: Policy) -> Packs {
     }
   }
 
+  // A rebuild that doesn't pay by itself may do so once its guests can join these groups. A pack
+  // with duplicates has been decided, since its rivals are rebuilt so that it can be left.
+  duplicates = Set.of(faults.not_once)
+  for rebuild in undecided {
+    if game.packs[rebuild.name].any((path, _) => duplicates.has(path)) { continue }
+    if add_if_it_pays(edit regrouped, rebuild, game.pack_limit, policy) {
+      packs.swap_remove(rebuild.name)
+    }
+  }
+
   regrouped = groups.merge(regrouped, game.pack_limit, policy.pack_cost)
   guests.settle(edit regrouped, game.pack_limit, policy.pack_cost)
   add_groups(edit packs, game, regrouped)
   packs
+}
+
+// A current pack, and the groups that it would become.
+data Rebuild { name: Text, current: Load, parts: List<Group> }
+
+// Adds a rebuild's parts, if it's within the budget, and gains something once its guests have
+// settled among all the groups. Returns whether it did.
+fn add_if_it_pays(
+  edit regrouped: List<Group>,
+  rebuild: Rebuild,
+  limit: Size,
+  policy: Policy,
+) -> Bool {
+  download = regrouped.sum(group => group.size()) + rebuild.current.size()
+  if policy.budget is some(most) and download > most { return false }
+
+  worth = rebuild.current.cost() - rebuild.current.size()
+  if rebuild.parts.sum(part => part.load_without_guests.cost()) >= worth { return false }
+
+  // Only a host's load matters, so the trial needn't copy every file in the game.
+  first = regrouped.size
+  var trial = regrouped.map(host => Group { season: host.season, name: host.name, load: host.load })
+  trial.extend(rebuild.parts)
+  guests.settle(edit trial, limit, policy.pack_cost, first)
+  cost = groups.total_cost(trial, policy.pack_cost) - groups.total_cost(regrouped, policy.pack_cost)
+  if cost >= worth { return false }
+
+  regrouped.extend(rebuild.parts)
+  guests.settle(edit regrouped, limit, policy.pack_cost, first)
+  true
 }
 
 // Returns what rebuilding a pack as `parts` saves later, less what it costs now.

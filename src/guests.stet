@@ -23,12 +23,13 @@ pub fn at_home(item: Group, seasons: Set<Text>) -> Group {
   }
 }
 
-// Moves guests for as long as that helps. No move raises the groups' total cost, and one that
-// doesn't lower it leaves fewer groups or fewer permanent ones, so this ends.
-pub fn settle(edit groups: List<Group>, limit: Size, pack_cost: Size) {
+// Moves the guests of the groups from `first` on, to any group, for as long as that helps. No move
+// raises the total cost, and one that doesn't lower it leaves fewer groups or fewer permanent ones,
+// so this ends.
+pub fn settle(edit groups: List<Group>, limit: Size, pack_cost: Size, first: Size = 0) {
   var has_moved = true
   while replace(edit has_moved, false) {
-    for at in reverse 0..groups.size {
+    for at in reverse first..groups.size {
       if dissolve(edit groups, at, limit, pack_cost)
           or send_home(edit groups, at, limit, pack_cost) {
         has_moved = true
@@ -36,7 +37,9 @@ pub fn settle(edit groups: List<Group>, limit: Size, pack_cost: Size) {
     }
   }
 
-  groups.retain(group => not is_empty(group))
+  for at in reverse first..groups.size {
+    if is_empty(groups[at]) { groups.remove(at) }
+  }
 }
 
 // Does without a new pack that has only guests, if another can take them for no more than

@@ -280,6 +280,39 @@ test "a small, expiring asset joins its season's pack only if that's downloaded 
     == samples.files_of("winter/sled=6 winter/snow=5")
 }
 
+test "a rebuild isn't charged for a pack, if its small assets join one that's downloaded anyway" {
+  // Rebuilding ui saves about 1,000 bytes more than it costs, which wouldn't pay for a pack.
+  ui = "ui: atlas=1000 yule/snow=40"
+  expect plan_for(snow_game("{ui}; yule: yule/sled=6", edits: 2), pack_cost: 1500).download == 0
+
+  game = snow_game("{ui}; yule: yule/sled=6 tree=900", edits: 2)
+  expect plan_for(game, pack_cost: each(1500, 5000)).packs
+    == packs_of("ui: atlas=1000 tree=900; yule: yule/sled=6 yule/snow=40")
+  expect [1946, 1945].map(budget => plan_for(game, 1500, Size(budget)).download) == [1946, 906]
+
+  var busy = snow_game("{ui}; map: sky=5000 prices=20", edits: 2)
+  add_edits(edit busy, "prices", monthly(2))
+  expect plan_for(busy, pack_cost: 1500).packs
+    == packs_of("ui: atlas=1000; map: sky=5000; permanent.1: prices=20 yule/snow=40")
+}
+
+test "a pack that a repair spares isn't then rebuilt for its small assets" {
+  game =
+    snow_game("ui: atlas=1000 yule/snow=40 yule/star=1; yule: yule/sled=6 yule/star=1", edits: 2)
+  expect plan_for(game, pack_cost: 1500).download == 6
+}
+
+test "two packs aren't both rebuilt for room that only one's small assets can have" {
+  var game = snow_game(
+    "a: p=900 yule/snow=40; b: q=900 yule/star=40; yule: yule/sled=950 tree=1",
+    edits: 3,
+    limit: 1000,
+  )
+  for path in ["yule/star", "yule/sled"] { add_edits(edit game, path, monthly(3)) }
+  expect plan_for(game, pack_cost: 5000).packs
+    == packs_of("a: p=900 tree=1; b: q=900 yule/star=40; yule: yule/sled=950 yule/snow=40")
+}
+
 test "a small, stable asset that doesn't fit goes where a permanent one would" {
   expect plan_for(snow_game("ui: atlas=100 yule/sled=5", limit: 100)).packs
     == packs_of("ui: atlas=100; permanent.1: yule/sled=5")
@@ -404,9 +437,20 @@ test "no pack is rebuilt without a reason" (
     needs = game.needs.filter((path, _) => files.has(path))
     spares_another = left.any((_, other) => needs.any((path, _) => other.has(path)))
 
+    // Or it changes enough to pay, and its small seasonal assets join another pack's files.
+    shares_a_pack = plan.forecast.pack_load(game, name, files).cost() > total_size(files)
+      and small_seasonal_paths(assets, pack_cost).any(path => {
+        files.has(path) and plan.packs.any((home, others) => {
+          home != name
+            and others.has(path)
+            and (game.packs.has(home) or others.any((other, _) => not files.has(other)))
+        })
+      })
+
     // Otherwise it has to be one that would be rebuilt if it were the game's only pack.
     alone = Game { ..game, packs: game.packs.filter((other, _) => other == name), needs }
     expect spares_another
+      or shares_a_pack
       or arrange.arrange(alone, plan.forecast, Policy { pack_cost }) != alone.packs
   }
 }
