@@ -57,10 +57,19 @@ pub fn arrange(game: Game, forecast: Forecast, policy: Policy) -> Packs {
     }
   }
 
-  regrouped = groups.merge(regrouped, game.pack_limit, policy.pack_cost)
-  guests.settle(edit regrouped, game.pack_limit, policy.pack_cost)
-  add_groups(edit packs, game, regrouped)
+  add_groups(edit packs, game, combine(regrouped, game.pack_limit, policy.pack_cost))
   packs
+}
+
+// Merges groups and settles their guests in turn, since what guests leave behind may no longer be
+// worth a pack.
+fn combine(take regrouped: List<Group>, limit: Size, pack_cost: Size) -> List<Group> {
+  loop {
+    regrouped = groups.merge(regrouped, limit, pack_cost)
+    merged_cost = groups.total_cost(regrouped, pack_cost)
+    guests.settle(edit regrouped, limit, pack_cost)
+    if groups.total_cost(regrouped, pack_cost) == merged_cost { return regrouped }
+  }
 }
 
 // A current pack, and the groups that it would become.

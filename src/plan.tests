@@ -302,6 +302,13 @@ test "a pack that a repair spares isn't then rebuilt for its small assets" {
   expect plan_for(game, pack_cost: 1500).download == 6
 }
 
+test "a new pack that no longer pays once its small assets have left is given up" {
+  var game = snow_game("ui: atlas=150 prices=10 yule/snow=10; yule: yule/sled=6 tree=1", edits: 12)
+  add_edits(edit game, "prices", monthly(2))
+  expect plan_for(game, pack_cost: 500).packs
+    == packs_of("ui: atlas=150 prices=10 tree=1; yule: yule/sled=6 yule/snow=10")
+}
+
 test "two packs aren't both rebuilt for room that only one's small assets can have" {
   var game = snow_game(
     "a: p=900 yule/snow=40; b: q=900 yule/star=40; yule: yule/sled=950 tree=1",
