@@ -139,4 +139,5 @@ These are **only tested**:
 
 On a game of 200,000 small files, a preview takes about 5 seconds and staging about 15. Both read
 every file, so large games take as long as the disk does. The search's time grows with the square of
-the number of new packs, and is about 15 seconds for 16,000 of them.
+the number of new packs, and is about 15 seconds for 16,000 of them. Small assets of 100 seasons, each
+ending on its own day, can double a preview's time.

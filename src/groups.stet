@@ -133,11 +133,17 @@ pub fn merge(take groups: List<Group>, limit: Size, pack_cost: Size) -> List<Gro
 
 // Returns what it costs to add `group` to one of its season that has room, and that one's position.
 pub fn cheapest_host(hosts: [Group], group: Group, limit: Size) -> (Int, Size)? {
-  List
-    .filled_by(hosts.size, at => Size(at))
-    .filter(at => hosts[at].season == group.season and hosts[at].size() <= limit - group.size())
-    .map(at => (cost_of_joining(hosts[at].load, group.load), at))
-    .min()
+  most = limit - group.size()
+  var best: (Int, Size)? = none
+  for at, host in hosts {
+    if host.season != group.season or host.size() > most { continue }
+    cost = cost_of_joining(host.load, group.load)
+    if cost == 0 { return (cost, at) }
+    if best is some((least, _)) and least <= cost { continue }
+    best = (cost, at)
+  }
+
+  best
 }
 
 pub fn cost_of_joining(first: Load, second: Load) -> Int {

@@ -51,8 +51,10 @@ fn dissolve(edit groups: List<Group>, at: Size, limit: Size, pack_cost: Size) ->
   var forms: List<Group> = [Group.of_guests(group.guests, none)]
   if guest_seasons(group) is [season] { forms.push(Group.of_guests(group.guests, season)) }
   offers = forms.filter_map(form => {
-    (cost, host) = try cheapest_host(groups, form, limit)
-    (cost + form.load.cost() - group.load.cost(), host, copy form)
+    changing = form.load.cost() - group.load.cost()
+    if changing > pack_cost { return none }
+    (joining, host) = try cheapest_host(groups, form, limit)
+    (changing + joining, host, copy form)
   })
 
   if offers.min_by(offer => offer.0) is some((cost, host, form)) and cost <= pack_cost {
@@ -73,6 +75,7 @@ fn send_home(edit groups: List<Group>, at: Size, limit: Size, pack_cost: Size) -
   for season in guest_seasons(groups[at]) {
     leaving = Group.of_guests(groups[at].guests.filter(guest => guest.season == season), season)
     saving = cost_of_keeping(groups, at, season) - leaving.load.cost()
+    if saving == 0 { continue }
     match cheapest_host(groups, leaving, limit) {
       some((cost, host)) if cost < saving and cost <= pack_cost => groups[host].absorb(leaving)
       _ if saving > pack_cost => groups.push(leaving)
@@ -92,6 +95,7 @@ fn send_home(edit groups: List<Group>, at: Size, limit: Size, pack_cost: Size) -
 // only there for them is no place to keep them, so then it's what they would add to another.
 fn cost_of_keeping(groups: [Group], at: Size, season: Str) -> Int {
   group = groups[at]
+  if group.guests.all(guest => guest.season != season) { return 0 }
   if not (is_optional(group) and group.guests.all(guest => guest.season == season)) {
     return group.load.cost() - load_without(group, season).cost()
   }
