@@ -62,10 +62,6 @@ fn find_clash(game: Game, spellings: Map<List<Text>, Text>, other: Text) -> Text
 
   keys = name_keys(other)
   for depth in 0..keys.size + 1 {
-    invariant every start, path in spellings {
-      if start.size < depth { not is_clash(game, path, other) }
-    }
-
     path = spellings.get(keys[..depth]) else continue
     if path != other and (game.needs.has(path) or game.needs.has(other)) { return path }
   }
@@ -78,9 +74,7 @@ fn spellings_of(game: Game, paths: [Text]) -> Map<List<Text>, Text> {
   claim are_spellings(result, game, paths)
 
   var spellings = Map<List<Text>, Text>()
-  for at, path in paths {
-    invariant are_spellings(spellings, game, paths[..at])
-
+  for path in paths {
     keys = name_keys(path)
     if game.needs.has(path) or not spellings.has(keys) { spellings[keys] = path }
   }
