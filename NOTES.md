@@ -1,9 +1,10 @@
 # Notes
 
 ## Open questions
-- **May a season's small assets be kept in a permanent pack that would otherwise be unchanged?** This
-  assumes not, since players would have to download it. So a new pack of their season is only compared
-  with the permanent packs that are new or rebuilt.
+- **When a pack is spared, which of its assets count toward a season's total?** This assumes only those
+  that leave. So one small new badge is small, however much of its season has shipped in that pack.
+- **What if the download is within `--budget` with nothing moved, but other repairs take it over?** This
+  assumes that packs are spared to make room, and that `the download is over the budget` isn't listed.
 
 ## Rules that must always hold
 1. Every asset that a level needs is in exactly one pack.
@@ -11,18 +12,27 @@
 3. A permanent level never depends on a seasonal pack, and a seasonal level never depends on a pack
    of another season, even if their dates overlap, since dates get changed.
 4. The reported download is exactly the total size of all new or changed packs, and the preview and
-   the manifest give each pack's true status and size.
-5. No file is lost, altered or made up, and the current pack folders are never written to. Only a
-   needed asset's spare, identical copies are dropped. A file that no level lists stays in each pack
-   that has it, and is added to no other.
+   the manifest give each pack's true status and size. Both compare with what players have: the
+   `--shipped` packs, or else the current ones.
+5. No file is lost, altered or made up, and the current and shipped folders are never written to.
+   Only a needed asset's spare, identical copies are dropped. A file that no level lists stays in each
+   pack that has it, and is added to no other.
 6. What's staged is the arrangement that was approved, whole, or nothing.
-7. If the current packs already keep rules 1 to 3, moves are only proposed when they're estimated
-   to save more than they cost.
+7. If the current packs already keep rules 1 to 3 and the budget, moves are only proposed when the
+   download plus the estimate is less with them than without.
 8. No move puts a file where it would clash with another on a disk that ignores case.
+9. A player who has the shipped packs, downloads those called new or changed, and drops those called
+   removed, has exactly the staged packs, with the current version of every file.
 
 ## Other rules
-- The current pack folders are what players have. The reported download is that of the moves alone,
-  and a needed asset that's in no pack is an error.
+- A needed asset that's in no current pack is an error, even if it has shipped.
+- An empty `--shipped` folder means that nothing has shipped. A missing one is an error.
+- Shipped and current packs are matched by their exact names. A pack that's only in the shipped folder
+  is shown with the season that it's named after, if any.
+- A pack isn't spared if its shipped self is over the limit or out of season. An added asset that's a
+  copy of one that stays in another pack is just dropped.
+- A season's small assets never go into a permanent pack that would otherwise be unchanged.
+- An empty pack folder is staged as it is, and takes no assets, even if it's new or changed.
 - Files that nothing needs aren't deleted, even once their season is over. The estimate still assumes
   that the studio deletes an asset when it expires.
 - One expiry alone doesn't move a file, since that would only bring the same download forward.
@@ -31,7 +41,7 @@
 - Contents are compared by size and SHA-256. A pack that's only renamed counts as new, and one that's
   removed costs nothing. Sizes are those of the files, with no compression or headers.
 - A needed asset with identical copies in several packs keeps one. A pack is only rebuilt for that
-  if it leaves another as it is. The choice is greedy, so it's not always the cheapest repair.
+  if it leaves another as shipped. The choice is greedy, so it's not always the cheapest repair.
   Copies that differ are refused. The pack that's left isn't then rebuilt just because its small
   seasonal assets could join one that's downloaded anyway.
 - When a pack is rebuilt, assets that several seasons need go to permanent packs.
