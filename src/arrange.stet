@@ -217,7 +217,7 @@ fn keep_name(edit parts: List<Group>, game: Game, name: Str) {
 
 fn add_groups(edit packs: Packs, game: Game, take regrouped: List<Group>) {
   // Names are compared as a disk that ignores case would compare them.
-  var taken = Set.of(game.packs.map((name, _) => unicode.name_key(name)))
+  var taken = Set.of(game.pack_names().map(name => unicode.name_key(name)))
   for group in take regrouped {
     name = group.name else new_name(edit taken, group.season else permanent_prefix)
     files = group.files + group.guests.map(guest => guest.file)

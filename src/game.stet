@@ -22,11 +22,17 @@ pub data Season { name: Text, dates: List<Period>, packs: List<Text> = [] }
 pub data Level { name: Text, seasons: List<Text> }
 
 pub data Game {
-  packs: Packs,                    // what players have now
+  packs: Packs,                    // the studio's current pack folders
   needs: Map<Text, List<Level>>,   // the levels that need each asset
   history: Map<Text, List<Date>>,  // the days on which each asset changed
   seasons: List<Season>,
   pack_limit: Size,
+  shipped: Packs? = none,  // These are only compared, so they needn't keep any rule.
+}
+
+// Returns the packs that players have, which every status and download is measured against.
+pub fn Game.installed(self) -> read Packs {
+  if @shipped is some(packs) { packs } else { @packs }
 }
 
 // Why the tool can't go on, in words for the studio.
@@ -41,6 +47,16 @@ pub fn total_size(files: Files) -> Int { files.map((_, contents) => contents.siz
 
 // Returns the path of every file in every pack.
 pub fn Game.paths(self) -> List<Text> { @packs.map((_, files) => files.keys()).join([]) }
+
+// Returns the name of every current or shipped pack.
+pub fn Game.pack_names(self) -> List<Text> {
+  claim result.all_distinct(name => name)
+  claim every name: Text {
+    result.has(name) == (@packs.has(name) or @installed().has(name))
+  }
+
+  Set.of(@packs.keys() + @installed().keys()).keys()
+}
 
 // Returns a pack that holds each path.
 pub fn holders_of(packs: Packs) -> Map<Text, Text> {

@@ -11,6 +11,7 @@ pub type Plan {
   pub readonly game: Game,
   pub readonly packs: Packs,
   pub readonly download: Int,
+  pub readonly download_if_unchanged: Int,  // with nothing moved
   pub readonly forecast: Forecast,
   pub readonly later: Int,  // estimated downloads with these packs
   pub readonly later_if_unchanged: Int,
@@ -22,9 +23,11 @@ pub type Plan {
   claim rules.keeps_files(@game.packs, @packs) and rules.keeps_files(@packs, @game.packs)
   claim rules.keeps_unlisted_in_place(@game, @game.packs, @packs)
   claim rules.keeps_unlisted_in_place(@game, @packs, @game.packs)
-  claim @download == rules.exact_download(@game.packs, @packs)
+  claim @download == rules.exact_download(@game.shipped else @game.packs, @packs)
+  claim @download_if_unchanged
+    == if @game.shipped is some(shipped) { rules.exact_download(shipped, @game.packs) } else { 0 }
   claim if rules.follows_rules(@game, @game.packs) {
-    @packs == @game.packs or @download + @later < @later_if_unchanged
+    @packs == @game.packs or @download + @later < @download_if_unchanged + @later_if_unchanged
   }
 
 pub fn propose(take game: Game, today: Date, span: Span, policy: Policy) -> Plan {
@@ -49,7 +52,13 @@ pub fn propose(take game: Game, today: Date, span: Span, policy: Policy) -> Plan
     panic("the search proposed an arrangement that breaks the rules")
   }
 
-  download = rules.download_size(game.packs, packs)
+  download = rules.download_size(game.installed(), packs)
+  download_if_unchanged = if game.shipped is some(shipped) {
+    rules.download_size(shipped, game.packs)
+  } else {
+    0
+  }
+
   is_repair = not rules.find_faults(game, game.packs).is_empty()
   if policy.budget is some(budget) and download > budget {
     if not is_repair {
@@ -63,11 +72,12 @@ pub fn propose(take game: Game, today: Date, span: Span, policy: Policy) -> Plan
 
   later = forecast.later_downloads(game, packs)
   later_if_unchanged = forecast.later_downloads(game, game.packs)
-  if not (is_repair or packs == game.packs or download + later < later_if_unchanged) {
+  pays = download + later < download_if_unchanged + later_if_unchanged
+  if not (is_repair or packs == game.packs or pays) {
     panic("the search proposed moves that don't pay for themselves")
   }
 
-  Plan { game, packs, download, forecast, later, later_if_unchanged }
+  Plan { game, packs, download, download_if_unchanged, forecast, later, later_if_unchanged }
 }
 
 fn refuse_if_impossible(game: Game) {

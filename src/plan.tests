@@ -18,6 +18,11 @@ test "an oversized pack is divided, and its largest part keeps the name" {
   expect plan.download == 190
 }
 
+test "a new pack never takes a shipped pack's name, ignoring case" {
+  game = samples.release_of("PERMANENT.1: old=1; permanent.2: q=60", "a: p=70 q=60", 100)
+  expect plan_for(game).packs == packs_of("a: p=70; permanent.3: q=60")
+}
+
 test "assets leave a seasonal pack if they're needed at other times" {
   var game = game_of("winter: tree=1 winter/snow=2 spring/egg=4 winter/tent=8")
   game.needs["winter/tent"].push(Level { name: "meadow", seasons: ["spring"] })

@@ -54,6 +54,11 @@ pub fn game_of(packs_text: Str, pack_limit: Size = 100) -> Game {
   Game { packs, needs, history: Map(), seasons, pack_limit }
 }
 
+// Makes a game whose players have other packs than the current ones.
+pub fn release_of(shipped: Str, current: Str, pack_limit: Size = 4000) -> Game {
+  Game { ..game_of(current, pack_limit), shipped: packs_of(shipped) }
+}
+
 pub fn today() -> Date { date("2027-01-07") }
 
 pub fn days_from_today(days: Int) -> Date { today().plus_days(days) else panic("it's in range") }

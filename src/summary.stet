@@ -8,10 +8,11 @@ pub type Status = new | changed | unchanged | removed
 // The files and bytes are those after the moves.
 pub data PackSummary { name: Text, season: Text?, status: Status, file_count: Int, bytes: Int }
 
-// Each pack from before or after the moves is described once, and those that are called new or
+// Each shipped, current or staged pack is described once, and those that are called new or
 // changed add up to the download.
 pub spec fn is_summary_of(plan: Plan, packs: [PackSummary]) -> Bool {
   packs.all_distinct(pack => pack.name)
+    and mentions_all(packs, plan.game.installed())
     and mentions_all(packs, plan.game.packs)
     and mentions_all(packs, plan.packs)
     and packs.sum(downloaded_bytes) == plan.download
@@ -29,13 +30,13 @@ spec fn downloaded_bytes(pack: PackSummary) -> Int {
 }
 
 spec fn is_accurate(plan: Plan, pack: PackSummary) -> Bool {
-  (before, after) = (plan.game.packs, plan.packs)
+  (before, after) = (plan.game.shipped else plan.game.packs, plan.packs)
   name = pack.name
   has_right_status = match pack.status {
     :new => not before.has(name) and after.has(name)
     :changed => before.has(name) and after.has(name) and before[name] != after[name]
     :unchanged => before.has(name) and after.has(name) and before[name] == after[name]
-    :removed => before.has(name) and not after.has(name)
+    :removed => (before.has(name) or plan.game.packs.has(name)) and not after.has(name)
   }
 
   has_right_size = match after.get(name) {
@@ -68,7 +69,7 @@ fn staged_packs(plan: Plan) -> List<PackSummary> {
   plan.packs.map((name, files) => PackSummary {
     name,
     season: plan.game.season_of(name),
-    status: status_of(plan.game.packs, name, files),
+    status: status_of(plan.game.installed(), name, files),
     file_count: files.size,
     bytes: total_size(files),
   })
@@ -85,9 +86,13 @@ fn removed_packs(plan: Plan) -> List<PackSummary> {
     plan.packs.has(name) or any pack in result { pack.name == name }
   }
 
+  claim every name, _ in plan.game.installed() {
+    plan.packs.has(name) or any pack in result { pack.name == name }
+  }
+
   claim every pack in result { pack.status == :removed and is_accurate(plan, pack) }
 
-  names = plan.game.packs.keys().filter(name => not plan.packs.has(name))
+  names = plan.game.pack_names().filter(name => not plan.packs.has(name))
   names.map(name => PackSummary {
     name,
     season: plan.game.season_of(name),

@@ -1,5 +1,5 @@
 import ./arrange { Policy }
-import ./samples { game_of, today }
+import ./samples { game_of, release_of, today }
 
 test "each pack is listed in order, with its status and its size after the moves" {
   game = game_of("winter: sky=5; b: p=60 q=50; empty:; a: sky=5 sea=1")
@@ -11,4 +11,22 @@ test "each pack is listed in order, with its status and its size after the moves
     PackSummary { name: "permanent.1", season: none, status: :new, file_count: 1, bytes: 50 },
     PackSummary { name: "winter", season: "winter", status: :removed, file_count: 0, bytes: 0 },
   ]
+}
+
+test "each shipped, current or staged pack is listed once, and compared with what shipped" {
+  game = release_of(
+    "a: sky=5 sea=1; b: rock=2; winter.1: gone=9; Old: tree=8",
+    "a: sky=5 sea=1; b: rock=3; copy: sky=5; old: tree=8",
+  )
+  proposed = plan.propose(game, today(), 365, Policy { pack_cost: 1 })
+  expect summarize(proposed).map(pack => "{pack.name} {pack.season else "-"} {pack.status.name}")
+    == [
+      "Old - removed",
+      "a - unchanged",
+      "b - changed",
+      "copy - removed",
+      "old - new",
+      "winter.1 winter removed",
+    ]
+  expect (proposed.download, proposed.download_if_unchanged) == (11, 16)
 }
