@@ -5,7 +5,7 @@
 import unicode
 import ./forecast { Forecast, Load }
 import ./game { Files, Game, Packs, permanent_prefix, total_size }
-import ./groups { Group, Guest }
+import ./groups { Batch, Group, Guest }
 import ./guests
 import ./rules
 import ./selection { Candidate }
@@ -87,7 +87,7 @@ fn add_if_it_pays(
   if policy.budget is some(most) and download > most { return false }
 
   worth = rebuild.current.cost() - rebuild.current.size()
-  if rebuild.parts.sum(part => part.load_without_guests.cost()) >= worth { return false }
+  if rebuild.parts.sum(part => part.load_without_guests().cost()) >= worth { return false }
 
   // Only a host's load matters, so the trial needn't copy every file in the game.
   first = regrouped.size
@@ -160,16 +160,23 @@ fn items_of(
     load = forecast.file_load(game, path, contents.size, season)
     item = if season is some(home) and small.has(home) {
       if_permanent = forecast.file_load(game, path, contents.size, none)
-      guest = Guest { file: (path, contents), season: home, if_permanent, if_seasonal: load }
+      guest = Guest {
+        origin: name,
+        file: (path, contents),
+        season: home,
+        if_permanent,
+        if_seasonal: load,
+      }
+
       Group.of_guests([guest], none)
     } else {
-      Group { season, files: [(path, contents)], load, load_without_guests: load }
+      Group.of_batch(Batch { origin: name, files: [(path, contents)], load }, season)
     }
 
     if is_needed { movable.push(item) } else { fixed.absorb(item) }
   }
 
-  if not fixed.files.is_empty() { movable.insert(0, fixed) }
+  if not fixed.is_empty() { movable.insert(0, fixed) }
   movable
 }
 
@@ -220,8 +227,7 @@ fn add_groups(edit packs: Packs, game: Game, take regrouped: List<Group>) {
   var taken = Set.of(game.pack_names().map(name => unicode.name_key(name)))
   for group in take regrouped {
     name = group.name else new_name(edit taken, group.season else permanent_prefix)
-    files = group.files + group.guests.map(guest => guest.file)
-    packs[name] = Map.of_pairs(files.sorted_by(file => file.0[..]))
+    packs[name] = Map.of_pairs(group.files().sorted_by(file => file.0[..]))
   }
 }
 

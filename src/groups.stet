@@ -3,15 +3,27 @@ import ./forecast { Load }
 import ./game { Contents }
 
 // A seasonal asset that may be in either a permanent pack or one of its season's.
-pub data Guest { file: (Text, Contents), season: Text, if_permanent: Load, if_seasonal: Load }
+pub data Guest {
+  origin: Text,  // its current pack
+  file: (Text, Contents),
+  season: Text,
+  if_permanent: Load,
+  if_seasonal: Load,
+}
+
+// Files that come from one current pack, none of which is a guest.
+pub data Batch { origin: Text, files: List<(Text, Contents)>, load: Load }
 
 pub data Group {
   season: Text?,
-  name: Text? = none,                  // the current pack whose name this group keeps
-  files: List<(Text, Contents)> = [],  // all but the guests
+  name: Text? = none,  // the current pack whose name this group keeps
+  batches: List<Batch> = [],
   guests: List<Guest> = [],
   load: Load = Load.empty(),
-  load_without_guests: Load = Load.empty(),
+}
+
+pub fn Group.of_batch(take batch: Batch, season: Text?) -> Group {
+  Group { season, load: batch.load, batches: [batch] }
 }
 
 pub fn Group.of_guests(guests: [Guest], season: Text?) -> Group {
@@ -25,14 +37,32 @@ pub fn Group.of_guests(guests: [Guest], season: Text?) -> Group {
 
 pub fn Group.size(self) -> Int { @load.size() }
 
+pub fn Group.files(self) -> List<(Text, Contents)> {
+  @batches.flat_map(batch => batch.files) + @guests.map(guest => guest.file)
+}
+
+pub fn Group.is_empty(self) -> Bool { @batches.is_empty() and @guests.is_empty() }
+
+pub fn Group.load_without_guests(self) -> Load {
+  var load = Load.empty()
+  for batch in @batches { load.add(batch.load) }
+  load
+}
+
 pub fn Group.absorb(edit self, take other: Group) {
   require @season == other.season and (@name is none or other.name is none)
 
   @load.add(other.load)
-  @load_without_guests.add(other.load_without_guests)
   if other.name is not none { @name = other.name }
-  @files.append(take other.files)
   @guests.append(take other.guests)
+  for batch in take other.batches {
+    if edit @batches.last() is some(last) and last.origin == batch.origin {
+      last.load.add(batch.load)
+      last.files.append(take batch.files)
+    } else {
+      @batches.push(batch)
+    }
+  }
 }
 
 // Returns what the groups cost later, with each new pack charged in full. That covers whatever

@@ -38,7 +38,7 @@ pub fn settle(edit groups: List<Group>, limit: Size, pack_cost: Size, first: Siz
   }
 
   for at in reverse first..groups.size {
-    if is_empty(groups[at]) { groups.remove(at) }
+    if groups[at].is_empty() { groups.remove(at) }
   }
 }
 
@@ -87,7 +87,7 @@ fn send_home(edit groups: List<Group>, at: Size, limit: Size, pack_cost: Size) -
     has_moved = true
   }
 
-  if groups[at].name is none and is_empty(groups[at]) { groups.remove(at) }
+  if groups[at].name is none and groups[at].is_empty() { groups.remove(at) }
   has_moved
 }
 
@@ -108,7 +108,7 @@ fn cost_of_keeping(groups: [Group], at: Size, season: Str) -> Int {
 }
 
 fn load_without(group: Group, season: Str) -> Load {
-  var load = copy group.load_without_guests
+  var load = group.load_without_guests()
   for guest in group.guests {
     if guest.season != season { load.add(guest.if_permanent) }
   }
@@ -120,6 +120,4 @@ fn guest_seasons(group: Group) -> List<Text> {
   Set.of(group.guests.map(guest => guest.season)).into_list()
 }
 
-fn is_optional(group: Group) -> Bool { group.name is none and group.files.is_empty() }
-
-fn is_empty(group: Group) -> Bool { group.files.is_empty() and group.guests.is_empty() }
+fn is_optional(group: Group) -> Bool { group.name is none and group.batches.is_empty() }

@@ -9,6 +9,7 @@ import ./summary { PackSummary, summarize }
 
 pub fn describe(plan: Plan) -> Text {
   sections = [
+    section("Changes since shipping", changes(plan.game), [:left, :right, :right, :right]),
     section("Repairs that the rules require", repairs(plan.game), []),
     section("Moves", moves(plan), [:left, :left, :left, :right]),
     section("Packs", packs(plan), [:left, :left, :left, :right, :right, :right]),
@@ -24,6 +25,23 @@ fn section(title: Str, rows: [List<Text>], alignments: [unicode.Align]) -> Text 
   if rows.is_empty() { return "" }
   lines = unicode.format_table(rows, alignments)
   "{title}\n" + lines.lines().map(line => "  {line}\n").join("")
+}
+
+// Counts the files that differ in each pack, before any moves.
+fn changes(game: Game) -> List<List<Text>> {
+  shipped = game.shipped else return []
+  var rows: List<List<Text>> = [["Pack", "Edited", "Added", "Deleted"]]
+  for name in game.pack_names().sorted() {
+    if shipped.get(name) == game.packs.get(name) { continue }
+    before = shipped.get(name) else Files()
+    after = game.packs.get(name) else Files()
+    edited = after.count((path, contents) => before.get(path) is some(had) and had != contents)
+    added = after.count((path, _) => not before.has(path))
+    deleted = before.count((path, _) => not after.has(path))
+    rows.push([name, edited.with_commas(), added.with_commas(), deleted.with_commas()])
+  }
+
+  if rows.size == 1 { [["none"]] } else { rows }
 }
 
 fn repairs(game: Game) -> List<List<Text>> {
@@ -150,10 +168,13 @@ fn add_note(edit lines: List<Text>, label: Str, paths: [Text]) {
 
 fn downloads(plan: Plan) -> List<List<Text>> {
   claim result[0][1] == decimal_with_commas(plan.download) + " bytes"
+  claim if plan.game.shipped is not none {
+    result[1][1] == decimal_with_commas(plan.download_if_unchanged) + " bytes"
+  }
 
   saving = plan.later_if_unchanged - plan.later
-  net = saving - plan.download
-  [
+  net = saving + plan.download_if_unchanged - plan.download
+  var rows: List<List<Text>> = [
     amount("Download now, for all new or changed packs", plan.download),
     amount(
       "Estimate for the next {plan.forecast.span.with_noun("day", "days")}, without the moves",
@@ -166,6 +187,12 @@ fn downloads(plan: Plan) -> List<List<Text>> {
     ),
     amount(if net < 0 { "Estimated net cost" } else { "Estimated net saving" }, net.abs()),
   ]
+
+  if plan.game.shipped is not none {
+    rows.insert(1, amount("Download now, if nothing is moved", plan.download_if_unchanged))
+  }
+
+  rows
 }
 
 fn amount(label: Str, bytes: Int) -> List<Text> {

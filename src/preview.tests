@@ -1,6 +1,6 @@
 import time
 import ./arrange { Policy }
-import ./samples { add_edits, date, game_of, today }
+import ./samples { add_edits, date, game_of, release_of, today }
 
 fn preview_of(game: Game, on: time.Date = today()) -> Text {
   describe(plan.propose(game, on, 365, Policy { pack_cost: 1 }))
@@ -47,4 +47,32 @@ test "a repair that adds to later downloads says so" {
 
 test "a name can't send escape codes to the terminal" {
   expect not preview_of(game_of("a\u{1b}[2J: p\u{1b}=60 q\u{1b}=60 spare/\u{1b}=1")).has(0x1b)
+}
+
+test "the changes since shipping come first, and count each pack's files before any moves" {
+  game = release_of(
+    "same: sky=1; mixed: p=1 q=1 r=1 s=1 t=1; bare:; demo: intro=1",
+    "same: sky=1; mixed: p=1 q=2 u=1 sky=1; empty:",
+  )
+  expect preview_of(game).starts_with("""
+    Changes since shipping
+      Pack   Edited  Added  Deleted
+      bare        0      0        0
+      demo        0      0        1
+      empty       0      0        0
+      mixed       1      2        3
+
+    Repairs that the rules require
+    """)
+  expect preview_of(release_of("a: sky=1", "a: sky=1"))
+    .starts_with("Changes since shipping\n  none\n\nMoves\n")
+}
+
+test "the net saving counts what the moves take off the download" {
+  words = preview_of(release_of("a: sky=50", "a: sky=50; winter: sky=50 winter/ice=7"))
+    .words()
+    .list()
+    .join(" ")
+  expect words.contains("packs 7 bytes Download now, if nothing is moved 57 bytes Estimate for")
+  expect words.ends_with("Estimated later saving 0 bytes Estimated net saving 50 bytes")
 }
