@@ -1,13 +1,14 @@
 // Searches for a better arrangement. Nothing here is trusted: plan.stet checks what it proposes.
 //
 // Moving one file out of a pack makes players download the rest again, and then the rest can be
-// moved for free. So the search chooses whole packs to rebuild, and regroups their files.
+// moved for free. So the search chooses whole packs to leave, spare or rebuild, and regroups the
+// files that are downloaded.
 import unicode
-import ./forecast { Forecast, Load }
+import ./forecast { Forecast }
 import ./game { Game, Packs, permanent_prefix, total_size }
 import ./groups { Group }
 import ./guests
-import ./regrouping { regroup }
+import ./options { Choice, keeps_rules }
 import ./rules
 import ./selection { Candidate }
 
@@ -24,42 +25,69 @@ pub fn usual_pack_cost(game: Game) -> Size {
 }
 
 pub fn arrange(game: Game, forecast: Forecast, policy: Policy) -> Packs {
-  faults = rules.find_faults(game, game.packs)
-  broken = Set.of(faults.oversized + faults.out_of_season)
-  var candidates = List<Candidate>(), undecided = List<Rebuild>()
-  for name, files in game.packs {
-    if broken.has(name) { continue }
-    current = forecast.pack_load(game, name, files)
-    parts = regroup(game, forecast, policy.pack_cost, name, files)
-    gain = gain_from(current, parts, policy)
-    candidates.push(Candidate { name, size: current.size(), gain })
-    if gain <= 0 and parts.any(part => not part.guests.is_empty()) {
-      undecided.push(Rebuild { name, current, parts })
+  var choices = first_choices(game, forecast, policy)
+  var regrouped = choices.flat_map(choice => choice.option().parts)
+
+  // A rebuild that doesn't pay by itself may do so once its guests can join these groups.
+  for edit choice in choices {
+    if not choice.is_final {
+      rebuild_if_it_pays(edit regrouped, edit choice, game.pack_limit, policy)
     }
   }
 
-  left = selection.packs_to_leave(game, candidates, policy.budget)
-  var packs = Packs(), regrouped = List<Group>()
-  for name, files in without_duplicates(game, left, broken) {
-    if left.has(name) {
-      packs[name] = files
-    } else {
-      regrouped.append(regroup(game, forecast, policy.pack_cost, name, files))
-    }
-  }
-
-  // A rebuild that doesn't pay by itself may do so once its guests can join these groups. A pack
-  // with duplicates has been decided, since its rivals are rebuilt so that it can be left.
-  duplicates = Set.of(faults.not_once)
-  for rebuild in undecided {
-    if game.packs[rebuild.name].any((path, _) => duplicates.has(path)) { continue }
-    if add_if_it_pays(edit regrouped, rebuild, game.pack_limit, policy) {
-      packs.swap_remove(rebuild.name)
-    }
+  var packs = game.packs.filter((_, files) => files.is_empty())
+  for choice in choices {
+    if choice.option().unchanged is not none { packs[choice.pack] = game.installed()[choice.pack] }
   }
 
   add_groups(edit packs, game, combine(regrouped, game.pack_limit, policy.pack_cost))
   packs
+}
+
+// Chooses for each pack that has files, as if none of its new packs could be shared.
+fn first_choices(game: Game, forecast: Forecast, policy: Policy) -> List<Choice> {
+  pack_cost = policy.pack_cost
+  var choices = game.packs.filter_map((name, files) => {
+    if files.is_empty() { none } else { Choice.cheapest(game, forecast, pack_cost, name, files) }
+  })
+
+  candidates = choices.filter_map(choice => candidate_for(choice, pack_cost))
+  unchanged = selection.packs_to_leave(game, candidates, policy.budget)
+  can_be_spared =
+    Set.of(choices.filter_map(choice => choice.find(:spare).map(_ => copy choice.pack)))
+  remaining = without_duplicates(game, unchanged, can_be_spared)
+  copies = rules.count_copies(game.packs)
+  for edit choice in choices {
+    name = copy choice.pack
+    if remaining[name].size < game.packs[name].size {
+      choice = Choice.cheapest(game, forecast, pack_cost, name, remaining[name])
+    }
+
+    if unchanged.has(name) {
+      choice.chosen = choice.find_unchanged() else panic("it has kept its shipped files")
+
+      // Its rivals are rebuilt so that it can be unchanged.
+      choice.is_final =
+        game.installed()[name].any((path, _) => copies[path] > 1 and game.needs.has(path))
+    }
+  }
+
+  choices
+}
+
+fn candidate_for(choice: Choice, pack_cost: Size) -> Candidate? {
+  kept = choice.options[try choice.find_unchanged()]
+  gains = choice.options.filter_map(option => {
+    if option.unchanged is not none { return none }
+    (option.action, kept.cost(pack_cost) - option.cost(pack_cost))
+  })
+
+  Candidate {
+    name: choice.pack,
+    size: (try kept.unchanged).size(),
+    gain: try gains.map(((_, gain)) => gain).max(),
+    is_costly_to_spare: gains.any(((action, gain)) => action == :leave and gain >= 0),
+  }
 }
 
 // Merges groups and settles their guests in turn, since what guests leave behind may no longer be
@@ -73,48 +101,63 @@ fn combine(take regrouped: List<Group>, limit: Size, pack_cost: Size) -> List<Gr
   }
 }
 
-// A current pack, and the groups that it would become.
-data Rebuild { name: Text, current: Load, parts: List<Group> }
-
-// Adds a rebuild's parts, if it's within the budget, and gains something once its guests have
-// settled among all the groups. Returns whether it did.
-fn add_if_it_pays(
+// Rebuilds an unchanged pack for its guests, if that's within the budget, and gains something once
+// they have settled among all the groups.
+fn rebuild_if_it_pays(
   edit regrouped: List<Group>,
-  rebuild: Rebuild,
+  edit choice: Choice,
   limit: Size,
   policy: Policy,
-) -> Bool {
-  download = regrouped.sum(group => group.size()) + rebuild.current.size()
-  if policy.budget is some(most) and download > most { return false }
+) {
+  current = choice.option().unchanged else return
+  at = choice.find(:rebuild) else panic("any pack can be rebuilt")
+  parts = choice.options[at].parts
+  if choice.option().action != :leave or parts.all(part => part.guests.is_empty()) { return }
 
-  worth = rebuild.current.cost() - rebuild.current.size()
-  if rebuild.parts.sum(part => part.load_without_guests().cost()) >= worth { return false }
+  download = regrouped.sum(group => group.size()) + current.size()
+  if policy.budget is some(most) and download > most { return }
+
+  // One that pays by itself has already had its turn.
+  worth = current.cost() - current.size()
+  if groups.total_cost(parts, policy.pack_cost) < worth { return }
+  if parts.sum(part => part.load_without_guests().cost()) >= worth { return }
 
   // Only a host's load matters, so the trial needn't copy every file in the game.
   first = regrouped.size
   var trial = regrouped.map(host => Group { season: host.season, name: host.name, load: host.load })
-  trial.extend(rebuild.parts)
+  trial.extend(parts)
   guests.settle(edit trial, limit, policy.pack_cost, first)
   cost = groups.total_cost(trial, policy.pack_cost) - groups.total_cost(regrouped, policy.pack_cost)
-  if cost >= worth { return false }
+  if cost >= worth { return }
 
-  regrouped.extend(rebuild.parts)
+  regrouped.extend(parts)
   guests.settle(edit regrouped, limit, policy.pack_cost, first)
-  true
+  choice.chosen = at
 }
 
-// Returns what rebuilding a pack as `parts` saves later, less what it costs now.
-fn gain_from(current: Load, parts: [Group], policy: Policy) -> i128 {
-  i128(current.cost() - current.size()) - groups.total_cost(parts, policy.pack_cost)
-}
+// Keeps one copy of each needed asset. A shipped copy is best, if its pack stays unchanged or could
+// be spared. Next is one in the largest pack that isn't broken, or else in the largest. One that
+// was added to a pack that could be spared is worst, and more so the larger that pack is.
+fn without_duplicates(game: Game, unchanged: Set<Text>, can_be_spared: Set<Text>) -> Packs {
+  order = game.packs
+    .map((name, files) => {
+      size = if can_be_spared.has(name) { total_size(files) } else { -total_size(files) }
+      (name, (can_be_spared.has(name), not keeps_rules(game, name, files), size))
+    })
+    .sorted_by(((_, rank)) => rank)
+    .map(((name, _)) => name)
+  var homes = Map<Text, Text>()
+  for name in unchanged.keys() + order.reversed().filter(name => can_be_spared.has(name)) {
+    for path, _ in game.installed()[name] {
+      if not homes.has(path) { homes[path] = name }
+    }
+  }
 
-// Keeps one copy of each needed asset: in a pack that's left as it is, or else in the largest one
-// that isn't broken, or else in the largest.
-fn without_duplicates(game: Game, left: Set<Text>, broken: Set<Text>) -> Packs {
-  sizes = Map.of_pairs(game.packs.map((name, files) => (name, total_size(files))))
-  var packs = copy game.packs, kept = Set<Text>()
-  for name in sizes.keys().sorted_by(name => (not left.has(name), broken.has(name), -sizes[name])) {
-    packs[name].retain((path, _) => not game.needs.has(path) or kept.add(path))
+  var packs = copy game.packs
+  for name in order {
+    packs[name].retain(
+      (path, _) => not game.needs.has(path) or homes.get_or_insert(path, name) == name
+    )
   }
 
   packs

@@ -12,6 +12,7 @@ pub type Plan {
   pub readonly packs: Packs,
   pub readonly download: Int,
   pub readonly download_if_unchanged: Int,  // with nothing moved
+  pub readonly is_over_budget_if_unchanged: Bool,
   pub readonly forecast: Forecast,
   pub readonly later: Int,  // estimated downloads with these packs
   pub readonly later_if_unchanged: Int,
@@ -26,13 +27,18 @@ pub type Plan {
   claim @download == rules.exact_download(@game.shipped else @game.packs, @packs)
   claim @download_if_unchanged
     == if @game.shipped is some(shipped) { rules.exact_download(shipped, @game.packs) } else { 0 }
-  claim if rules.follows_rules(@game, @game.packs) {
+  claim if rules.follows_rules(@game, @game.packs) and not @is_over_budget_if_unchanged {
     @packs == @game.packs or @download + @later < @download_if_unchanged + @later_if_unchanged
   }
 
 pub fn propose(take game: Game, today: Date, span: Span, policy: Policy) -> Plan {
   claim if succeeds { identical(result.game, old game) }
   claim if succeeds and policy.budget is some(budget) { result.download <= budget }
+  claim if succeeds {
+    result.is_over_budget_if_unchanged
+      == (policy.budget is some(budget) and result.download_if_unchanged > budget)
+  }
+
   claim if succeeds {
     result.later == result.forecast.later_downloads(result.game, result.packs)
       and result.later_if_unchanged
@@ -59,7 +65,8 @@ pub fn propose(take game: Game, today: Date, span: Span, policy: Policy) -> Plan
     0
   }
 
-  is_repair = not rules.find_faults(game, game.packs).is_empty()
+  is_over_budget_if_unchanged = policy.budget is some(most) and download_if_unchanged > most
+  is_repair = is_over_budget_if_unchanged or not rules.find_faults(game, game.packs).is_empty()
   if policy.budget is some(budget) and download > budget {
     if not is_repair {
       panic("the search spent more than the budget on optional moves")
@@ -77,7 +84,16 @@ pub fn propose(take game: Game, today: Date, span: Span, policy: Policy) -> Plan
     panic("the search proposed moves that don't pay for themselves")
   }
 
-  Plan { game, packs, download, download_if_unchanged, forecast, later, later_if_unchanged }
+  Plan {
+    game,
+    packs,
+    download,
+    download_if_unchanged,
+    is_over_budget_if_unchanged,
+    forecast,
+    later,
+    later_if_unchanged,
+  }
 }
 
 fn refuse_if_impossible(game: Game) {

@@ -10,7 +10,7 @@ import ./summary { PackSummary, summarize }
 pub fn describe(plan: Plan) -> Text {
   sections = [
     section("Changes since shipping", changes(plan.game), [:left, :right, :right, :right]),
-    section("Repairs that the rules require", repairs(plan.game), []),
+    section("Repairs that the rules require", repairs(plan), []),
     section("Moves", moves(plan), [:left, :left, :left, :right]),
     section("Packs", packs(plan), [:left, :left, :left, :right, :right, :right]),
     section("Notes", notes(plan).map(note => [note]), []),
@@ -44,13 +44,14 @@ fn changes(game: Game) -> List<List<Text>> {
   if rows.size == 1 { [["none"]] } else { rows }
 }
 
-fn repairs(game: Game) -> List<List<Text>> {
-  faults = rules.find_faults(game, game.packs)
-  lines = faults.oversized.map(name => "pack {name} is over the size limit")
+fn repairs(plan: Plan) -> List<List<Text>> {
+  faults = rules.find_faults(plan.game, plan.game.packs)
+  var lines = faults.oversized.map(name => "pack {name} is over the size limit")
     + faults.out_of_season.map(
       name => "pack {name} is seasonal, but has assets that are needed at other times"
     )
     + faults.not_once.map(path => "asset {path} is in more than one pack")
+  if plan.is_over_budget_if_unchanged { lines.push("the download is over the budget") }
   lines.map(line => [line])
 }
 

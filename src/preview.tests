@@ -76,3 +76,15 @@ test "the net saving counts what the moves take off the download" {
   expect words.contains("packs 7 bytes Download now, if nothing is moved 57 bytes Estimate for")
   expect words.ends_with("Estimated later saving 0 bytes Estimated net saving 50 bytes")
 }
+
+test "a download that's over the budget with nothing moved is the last repair" {
+  game = release_of("a: sky=100", "a: sky=100 hat=5", pack_limit: 100)
+  repairs_by_budget = [104, 105].map(budget => {
+    repairs(plan.propose(game, today(), 365, Policy { pack_cost: 1, budget: Size(budget) }))
+      .join([])
+  })
+
+  expect repairs_by_budget[0]
+    == ["pack a is over the size limit", "the download is over the budget"]
+  expect repairs_by_budget[1] == ["pack a is over the size limit"]
+}

@@ -66,25 +66,27 @@ fn items_of(
 }
 
 // Divides one pack's files into groups that keep the rules, and that change at different times.
+// Unless `keeps_name` is set, all of them leave the pack.
 pub fn regroup(
   game: Game,
   forecast: Forecast,
   pack_cost: Size,
   name: Str,
   files: Files,
+  keeps_name: Bool = true,
 ) -> List<Group> {
   limit = game.pack_limit
   items = items_of(game, forecast, pack_cost, name, files)
   var parts = divide(items, limit, pack_cost)
   leaving = guests.seasons_worth_a_pack(parts, pack_cost)
-  keep_name(edit parts, game, name)
+  if keeps_name { keep_name(edit parts, game, name) }
 
   // Once those guests have left, the rest may be better divided in another way.
   if not leaving.is_empty() {
     var apart = divide(items.map(item => guests.at_home(item, leaving)), limit, pack_cost)
-    keep_name(edit apart, game, name)
+    if keeps_name { keep_name(edit apart, game, name) }
     guests.settle(edit apart, limit, pack_cost)
-    if apart.any(part => part.name is not none)
+    if (not keeps_name or apart.any(part => part.name is not none))
         and groups.total_cost(apart, pack_cost) <= groups.total_cost(parts, pack_cost) {
       return apart
     }

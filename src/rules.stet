@@ -98,7 +98,7 @@ fn packs_out_of_season(game: Game, packs: Packs) -> List<Text> {
   packs.filter_map((name, files) => if is_in_season(game, name, files) { none } else { name })
 }
 
-fn is_in_season(game: Game, pack: Str, files: Files) -> Bool {
+pub fn is_in_season(game: Game, pack: Str, files: Files) -> Bool {
   claim result == suits_its_season(game, pack, files)
 
   game.seasons.all(season => not season.owns(pack) or are_only_for(game, files, season.name))

@@ -1,0 +1,98 @@
+// Examples of releases, in which players have other packs than the current ones.
+import ./plan { Plan }
+import ./game { Refusal }
+import ./samples { add_edits, packs_of, release_of, today }
+
+fn plan_for(game: Game, pack_cost: Size = 100, budget: Size? = none) -> Plan {
+  plan.propose(game, today(), 365, Policy { pack_cost, budget })
+}
+
+test "a pack that's changing anyway is rebuilt for just the pack cost" {
+  var game = release_of(each("a: atlas=1000 prices=45", "other:"), "a: atlas=1000 prices=50")
+  add_edits(edit game, "prices", [10])
+  expect plan_for(game, pack_cost: 999).packs == packs_of("a: atlas=1000; permanent.1: prices=50")
+  expect plan_for(game, pack_cost: 999, budget: 1050).packs.size == 2
+  expect plan_for(game, pack_cost: 1000).packs == game.packs
+}
+
+test "a pack is spared if that saves more than the pack cost" {
+  game = release_of("a: sky=1000; b: sea=1", "a: sky=1000 hat=40; b: sea=1")
+  expect plan_for(game, 999).packs == packs_of("a: sky=1000; b: sea=1; permanent.1: hat=40")
+  expect plan_for(game, 1000).packs == game.packs
+}
+
+test "a pack can't be spared if it has an edit, a deletion or an added file that no level lists" {
+  game =
+    release_of("a: sky=1000 sea=1", "a: sky=1000 hat=40 {each("sea=2", "", "sea=1 spare/x=1")}")
+  expect plan_for(game).packs == game.packs
+  expect plan_for(game, budget: 1000) fails Refusal { .. }
+}
+
+test "a pack isn't spared if its shipped self breaks a rule" {
+  expect plan_for(release_of("a: p=60 q=60", "a: p=60 q=60 r=1", 100)).download == 121
+  expect plan_for(release_of("winter: p=600", "winter: p=600 winter/snow=1")).packs
+    == packs_of("winter: winter/snow=1; permanent.1: p=600")
+}
+
+test "a pack is only rebuilt in place of being spared if that costs less" {
+  sky = each(100, 101)
+  var game = release_of("a: sky={sky} prices=100", "a: sky={sky} prices=100 rules=10")
+  for path in ["prices", "rules"] { add_edits(edit game, path, [1, 2]) }
+  expect plan_for(game, pack_cost: 10).download == if sky == 100 { 10 } else { 211 }
+  expect plan_for(game, pack_cost: 10, budget: 210).download == 10
+}
+
+test "sparing repairs a pack whose added asset is out of season, or a duplicate" {
+  shipped = "a: sky=10; winter: winter/sled=500"
+  expect plan_for(release_of(shipped, "{shipped} hat=5"), pack_cost: 5000).packs
+    == packs_of("{shipped}; permanent.1: hat=5")
+
+  twice = release_of("a: sky=10; b: sea=500", "a: sky=10; b: sea=500 sky=10")
+  expect plan_for(twice, pack_cost: each(0, 5000)).packs == twice.shipped
+}
+
+test "an asset that was added to two packs stays in the one that costs least to download" {
+  game = release_of("a: sky=900; b: sea={each(50, 49)}", "a: sky=900 hat=5; b: sea=50 hat=5")
+  expect plan_for(game, each(100, 5000)).packs == packs_of("a: sky=900; b: sea=50 hat=5")
+}
+
+test "a duplicate is dropped from the pack that's changing anyway, however large" {
+  game = release_of("a: x=1 sky=900; b: x=1 sea=5", "a: x=1 sky=901; b: x=1 sea=5")
+  expect plan_for(game).packs == packs_of("a: sky=901; b: x=1 sea=5")
+}
+
+test "the seasonal assets that leave a spared pack are small or large by their own total" {
+  size = each(99, 100)
+  shipped = "a: sky=1000 winter/sled=500"
+  var game = release_of(shipped, "{shipped} winter/snow={size}; b: sea=10")
+  game.seasons[0] = samples.season("winter", "2027-12-01", "2028-01-31")
+  home = if size == 99 { "" } else { "; winter.1:" }
+  expect plan_for(game).packs == packs_of("{shipped}; b: sea=10 {home} winter/snow={size}")
+}
+
+test "just enough packs are spared to meet the budget" {
+  shipped = "a: sky=3000; winter: winter/sled=1000"
+  game = release_of(shipped, "a: sky=3000 hat=40; winter: winter/sled=1000 winter/snow=30")
+  downloads =
+    [4070, 4069, 1070, 1069, 70].map(budget => plan_for(game, 5000, Size(budget)).download)
+  expect downloads == [4070, 1070, 1070, 70, 70]
+  expect plan_for(game, 5000, budget: 69) fails Refusal {
+    message: "the cheapest repairs that were found take 70 bytes, which is over the budget",
+  }
+}
+
+test "a pack is spared to make room in the budget, only if the rebuild pays for that too" {
+  shipped = "a: sky=100 prices=1; winter: winter/sled=1000"
+  var game = release_of(shipped, "{shipped} winter/snow=30")
+  add_edits(edit game, "prices", List.filled_by(18, at => at + 1))
+  expect plan_for(game, 1500).download == 1131
+  expect plan_for(game, 1500, budget: 1030).packs == game.packs
+
+  add_edits(edit game, "prices", [21, 22, 23, 24])
+  expect plan_for(game, 1500, budget: 1030).download == 131
+}
+
+test "an empty pack is staged as it is, whatever shipped" {
+  game = release_of("emptied: sky=5; a: sea=1", "emptied:; new:; a: sea=1")
+  expect plan_for(game, budget: 0).packs == game.packs
+}

@@ -1,0 +1,95 @@
+// What can be done with one pack, and what each option costs by itself.
+import ./forecast { Forecast, Load }
+import ./game { Files, Game, total_size }
+import ./groups { Batch, Group }
+import ./regrouping { regroup }
+import ./rules
+
+// To spare a pack is to move just its added assets, so that it's the same as the one that shipped.
+// Ties go in this order.
+pub type Action = leave | spare | rebuild
+
+pub data Option {
+  action: Action,
+  unchanged: Load? = none,  // the pack, if it ends up as players have it
+  parts: List<Group> = [],  // what players download
+}
+
+pub fn Option.download(self) -> Int { @parts.sum(part => part.size()) }
+
+// Adds up the download, the estimate and the pack costs.
+pub fn Option.cost(self, pack_cost: Size) -> i128 {
+  i128(@download() + (@unchanged?.cost() else 0)) + groups.total_cost(@parts, pack_cost)
+}
+
+// Returns the options that keep the rules, in the order of their actions. `files` are the pack's
+// current files, less any duplicates that it has to drop.
+fn options_for(
+  game: Game,
+  forecast: Forecast,
+  pack_cost: Size,
+  name: Str,
+  files: Files,
+) -> List<Option> {
+  var options = List<Option>()
+  if files.size == game.packs[name].size and keeps_rules(game, name, files) {
+    load = forecast.pack_load(game, name, files)
+    if rules.is_downloaded(game.installed(), name, files) {
+      batch = Batch { origin: name, files: files.map((path, contents) => (path, contents)), load }
+      whole = Group { ..Group.of_batch(batch, game.season_of(name)), name }
+      options.push(Option { action: :leave, parts: [whole] })
+    } else {
+      options.push(Option { action: :leave, unchanged: load })
+    }
+  }
+
+  if game.shipped?.get(name) is some(shipped) and can_spare(game, name, shipped, files) {
+    added = files.filter((path, _) => not shipped.has(path))
+    options.push(Option {
+      action: :spare,
+      unchanged: forecast.pack_load(game, name, shipped),
+      parts: regroup(game, forecast, pack_cost, name, added, keeps_name: false),
+    })
+  }
+
+  options.push(Option { action: :rebuild, parts: regroup(game, forecast, pack_cost, name, files) })
+  options
+}
+
+fn can_spare(game: Game, name: Str, shipped: Files, files: Files) -> Bool {
+  game.packs[name].size > shipped.size
+    and shipped.all((path, contents) => files.get(path) == contents)
+    and files.all((path, _) => shipped.has(path) or game.needs.has(path))
+    and keeps_rules(game, name, shipped)
+}
+
+pub fn keeps_rules(game: Game, name: Str, files: Files) -> Bool {
+  total_size(files) <= game.pack_limit and rules.is_in_season(game, name, files)
+}
+
+// A current pack's options, and the one that's chosen so far.
+pub data Choice { pack: Text, options: List<Option>, chosen: Size, is_final: Bool = false }
+
+pub fn Choice.option(self) -> read Option { @options[@chosen] }
+
+pub fn Choice.find(self, action: Action) -> Size? {
+  @options.find_where(option => option.action == action)
+}
+
+// Finds the option that leaves the pack as players have it. There's at most one.
+pub fn Choice.find_unchanged(self) -> Size? {
+  @options.find_where(option => option.unchanged is not none)
+}
+
+pub fn Choice.cheapest(
+  game: Game,
+  forecast: Forecast,
+  pack_cost: Size,
+  pack: Str,
+  files: Files,
+) -> Choice {
+  options = options_for(game, forecast, pack_cost, pack, files)
+  chosen =
+    options.find_min_by(option => option.cost(pack_cost)) else panic("any pack can be rebuilt")
+  Choice { pack, options, chosen }
+}
