@@ -8,6 +8,7 @@ import ./forecast { Forecast }
 import ./game { Game, Packs, permanent_prefix, total_size }
 import ./groups { Group }
 import ./guests
+import ./layout { Layout }
 import ./options { Choice, keeps_rules }
 import ./rules
 import ./selection { Candidate }
@@ -25,22 +26,28 @@ pub fn usual_pack_cost(game: Game) -> Size {
 }
 
 pub fn arrange(game: Game, forecast: Forecast, policy: Policy) -> Packs {
-  var choices = first_choices(game, forecast, policy)
-  var regrouped = choices.flat_map(choice => choice.option().parts)
-
-  // A rebuild that doesn't pay by itself may do so once its guests can join these groups.
-  for edit choice in choices {
-    if not choice.is_final {
-      rebuild_if_it_pays(edit regrouped, edit choice, game.pack_limit, policy)
+  (limit, pack_cost) = (game.pack_limit, policy.pack_cost)
+  choices = first_choices(game, forecast, policy)
+  parts = choices.flat_map(choice => choice.option().parts)
+  var layout = Layout { choices, groups: parts, limit, policy }
+  if layout.choices.any(choice => choice.has_changed) {
+    layout.groups = combine(layout.groups, limit, pack_cost)
+    layout.improve()
+  } else {
+    // A rebuild that doesn't pay by itself may do so once its guests can join these groups.
+    for edit choice in layout.choices {
+      if not choice.is_final {
+        rebuild_if_it_pays(edit layout.groups, edit choice, limit, policy)
+      }
     }
   }
 
   var packs = game.packs.filter((_, files) => files.is_empty())
-  for choice in choices {
+  for choice in layout.choices {
     if choice.option().unchanged is not none { packs[choice.pack] = game.installed()[choice.pack] }
   }
 
-  add_groups(edit packs, game, combine(regrouped, game.pack_limit, policy.pack_cost))
+  add_groups(edit packs, game, combine(layout.groups, limit, pack_cost))
   packs
 }
 

@@ -96,3 +96,50 @@ test "an empty pack is staged as it is, whatever shipped" {
   game = release_of("emptied: sky=5; a: sea=1", "emptied:; new:; a: sea=1")
   expect plan_for(game, budget: 0).packs == game.packs
 }
+
+test "a spared pack's assets join one that's downloaded anyway, and never an unchanged one" {
+  added = each("hat=40", "winter/snow=40")
+  shipped = "a: sky=3000; b: sea=10"
+  expect plan_for(release_of(shipped, "a: sky=3000 {added}; b: sea=11"), 9000).packs
+    == packs_of("a: sky=3000; b: sea=11 {added}")
+
+  alone = release_of(shipped, "a: sky=3000 {added}; b: sea=10")
+  expect plan_for(alone, 9000).packs == alone.packs
+}
+
+test "the smallest pack that could be spared takes the others' assets, if a new pack costs more" {
+  game =
+    release_of("a: p=3000; b: q=2000; c: r=1000", "a: p=3000 x=1; b: q=2000 y=1; c: r=1000 z=1")
+  expect plan_for(game, each(1000, 2500, 5000)).packs
+    == packs_of("a: p=3000; b: q=2000; c: r=1000 x=1 y=1 z=1")
+  expect plan_for(game, 999).packs
+    == packs_of("a: p=3000; b: q=2000; c: r=1000; permanent.1: x=1 y=1 z=1")
+}
+
+test "packs are spared together if that pays for a new pack, though none would alone" {
+  shipped = "a: p=990; b: q=990; spring: spring/egg=990"
+  game =
+    release_of(shipped, "a: p=990 x=10; b: q=990 y=10; spring: spring/egg=990 spring/hen=10", 1000)
+  expect plan_for(game, 1979).packs == packs_of("{shipped} spring/hen=10; permanent.1: x=10 y=10")
+  expect plan_for(game, 1980).packs == game.packs
+}
+
+test "a pack that's left can be a host, though rebuilding it would cost a seasonal pack" {
+  var game = release_of("a: sky=50", "a: sky=50 hat=1; b: sea=1 winter/sled=500")
+  game.seasons[0] = samples.season("winter", "2027-12-01", "2028-01-31")
+  expect plan_for(game).packs == packs_of("a: sky=50; b: sea=1 winter/sled=500 hat=1")
+}
+
+test "the budget that sparing frees is spent on a rebuild" {
+  var game =
+    release_of("a: sky=900; c: map=800 rules=1", "a: sky=900 hat=1; b: sea=500; c: map=800 rules=1")
+  add_edits(edit game, "rules", [1, 2, 3])
+  expect plan_for(game, 1500, budget: 1401).download == 1302
+  expect plan_for(game, 1500, budget: 1301).download == 501
+}
+
+test "an unchanged pack isn't charged for a new one, if its busy asset joins a changed one" {
+  var game = release_of("a: atlas=1000 prices=10", "a: atlas=1000 prices=10; b: rules=10")
+  for path in ["prices", "rules"] { add_edits(edit game, path, [1, 2]) }
+  expect plan_for(game, 1500).packs == packs_of("a: atlas=1000; b: prices=10 rules=10")
+}

@@ -11,6 +11,10 @@ pub data Guest {
   if_seasonal: Load,
 }
 
+fn Guest.load_in(self, pack_season: Text?) -> read Load {
+  if pack_season is none { @if_permanent } else { @if_seasonal }
+}
+
 // Files that come from one current pack, none of which is a guest.
 pub data Batch { origin: Text, files: List<(Text, Contents)>, load: Load }
 
@@ -28,9 +32,7 @@ pub fn Group.of_batch(take batch: Batch, season: Text?) -> Group {
 
 pub fn Group.of_guests(guests: [Guest], season: Text?) -> Group {
   var group = Group { season, guests }
-  for guest in guests {
-    group.load.add(if season is none { guest.if_permanent } else { guest.if_seasonal })
-  }
+  for guest in guests { group.load.add(guest.load_in(season)) }
 
   group
 }
@@ -47,6 +49,46 @@ pub fn Group.load_without_guests(self) -> Load {
   var load = Load.empty()
   for batch in @batches { load.add(batch.load) }
   load
+}
+
+// Returns the current packs that its files come from.
+pub fn Group.origins(self) -> Set<Text> {
+  Set.of(@batches.map(batch => batch.origin) + @guests.map(guest => guest.origin))
+}
+
+pub fn Group.has_files_of(self, packs: [Text]) -> Bool {
+  @batches.any(batch => packs.has(batch.origin)) or @guests.any(guest => packs.has(guest.origin))
+}
+
+pub fn Group.is_one_of(self, packs: [Text]) -> Bool { @name is some(name) and packs.has(name) }
+
+// Returns whether it would still be there without these packs and their files.
+pub fn Group.outlasts(self, packs: [Text]) -> Bool {
+  not @is_one_of(packs)
+    and (@batches.any(batch => not packs.has(batch.origin))
+      or @guests.any(guest => not packs.has(guest.origin)))
+}
+
+pub fn Group.load_except(self, packs: [Text]) -> Load {
+  if not @has_files_of(packs) { return @load }
+
+  var load = Load.empty()
+  for batch in @batches {
+    if not packs.has(batch.origin) { load.add(batch.load) }
+  }
+
+  for guest in @guests {
+    if not packs.has(guest.origin) { load.add(guest.load_in(@season)) }
+  }
+
+  load
+}
+
+pub fn Group.remove_files_of(edit self, packs: [Text]) {
+  if not @has_files_of(packs) { return }
+  @load = @load_except(packs)
+  @batches.retain(batch => not packs.has(batch.origin))
+  @guests.retain(guest => not packs.has(guest.origin))
 }
 
 pub fn Group.absorb(edit self, take other: Group) {
@@ -144,7 +186,18 @@ fn running_costs(items: [Group], order: [Size]) -> List<Int> {
 // Adds each group that would be a new pack to the group where it costs least, if that's no more
 // than `pack_cost`. Groups that keep a name are never joined, which would only move stable files.
 pub fn merge(take groups: List<Group>, limit: Size, pack_cost: Size) -> List<Group> {
-  var merged = List<Group>(), unnamed = List<Group>()
+  var merged = List<Group>()
+  merge_into(edit merged, groups, limit, pack_cost)
+  merged
+}
+
+pub fn merge_into(
+  edit merged: List<Group>,
+  take groups: List<Group>,
+  limit: Size,
+  pack_cost: Size,
+) {
+  var unnamed = List<Group>()
   for group in take groups {
     if group.name is none { unnamed.push(group) } else { merged.push(group) }
   }
@@ -157,8 +210,6 @@ pub fn merge(take groups: List<Group>, limit: Size, pack_cost: Size) -> List<Gro
       merged.push(group)
     }
   }
-
-  merged
 }
 
 // Returns what it costs to add `group` to one of its season that has room, and that one's position.

@@ -17,9 +17,17 @@ pub data Option {
 
 pub fn Option.download(self) -> Int { @parts.sum(part => part.size()) }
 
+// Returns the part of its cost that's the same wherever its parts go.
+pub fn Option.fixed_cost(self) -> Int { @download() + (@unchanged?.cost() else 0) }
+
 // Adds up the download, the estimate and the pack costs.
 pub fn Option.cost(self, pack_cost: Size) -> i128 {
-  i128(@download() + (@unchanged?.cost() else 0)) + groups.total_cost(@parts, pack_cost)
+  i128(@fixed_cost()) + groups.total_cost(@parts, pack_cost)
+}
+
+// No hosts for its parts can bring its cost below this.
+pub fn Option.least_cost(self) -> Int {
+  @fixed_cost() + @parts.sum(part => part.load_without_guests().cost())
 }
 
 // Returns the options that keep the rules, in the order of their actions. `files` are the pack's
@@ -68,7 +76,13 @@ pub fn keeps_rules(game: Game, name: Str, files: Files) -> Bool {
 }
 
 // A current pack's options, and the one that's chosen so far.
-pub data Choice { pack: Text, options: List<Option>, chosen: Size, is_final: Bool = false }
+pub data Choice {
+  pack: Text,
+  has_changed: Bool,  // since shipping, before any moves
+  options: List<Option>,
+  chosen: Size,
+  is_final: Bool = false,
+}
 
 pub fn Choice.option(self) -> read Option { @options[@chosen] }
 
@@ -91,5 +105,10 @@ pub fn Choice.cheapest(
   options = options_for(game, forecast, pack_cost, pack, files)
   chosen =
     options.find_min_by(option => option.cost(pack_cost)) else panic("any pack can be rebuilt")
-  Choice { pack, options, chosen }
+  Choice {
+    pack,
+    has_changed: rules.is_downloaded(game.installed(), pack, game.packs[pack]),
+    options,
+    chosen,
+  }
 }
