@@ -9,7 +9,7 @@ import ./approval { Approval }
 import ./arrange { Policy }
 import ./disk
 import ./forecast { Span }
-import ./game { Refusal }
+import ./game { Packs, Refusal }
 import ./inputs
 import ./plan { Plan }
 import ./preview
@@ -23,6 +23,7 @@ claim before disk.stage(_, _, out) { last io.is_within(out, _) returned false }
 // Moves game assets among download packs, so that players' updates stay small.
 data Options {
   packs: cli.File,     // the folder that holds the current pack folders
+  shipped: cli.File?,  // the pack folders that players have, if they aren't the current ones
   levels: cli.File,    // CSV with the columns level and asset
   history: cli.File,   // CSV with the columns date and asset
   seasons: cli.File,   // JSON that lists the seasons
@@ -50,6 +51,7 @@ data Stage {
 
 Options is cli.Cli {
   packs as "--packs FOLDER",
+  shipped as "--shipped FOLDER",
   limit as "--limit SIZE",
   budget as "--budget SIZE",
   pack_cost as "--pack-cost SIZE",
@@ -79,6 +81,8 @@ fn read_list<T: Owned, E: Shown>(path: Path, name: Str, parse: fn(Str) -> T fail
   parse(text) catch e { fail Refusal("{name}: {e}") }
 }
 
+fn read_shipped(folder: Path) -> Packs { disk.read_packs(io.Folder.open_to_read(folder)) }
+
 fn make_plan(options: Options, top: io.Folder, today: Date) -> Plan {
   // The plan's rules are about the lists and packs that were read, and the limits that were given.
   claim if succeeds {
@@ -93,13 +97,23 @@ fn make_plan(options: Options, top: io.Folder, today: Date) -> Plan {
     any disk.read_packs(_) returned packs { identical(result.game.packs, packs) }
   }
 
+  claim if succeeds { (result.game.shipped is none) == (options.shipped is none) }
+  claim if succeeds and result.game.shipped is some(shipped) {
+    any read_shipped(_) returned packs { identical(shipped, packs) }
+  }
+
   claim if succeeds { result.game.pack_limit == options.limit.bytes }
   claim if succeeds and options.budget is some(budget) { result.download <= budget.bytes }
+  claim if succeeds {
+    result.is_over_budget_if_unchanged
+      == (options.budget is some(budget) and result.download_if_unchanged > budget.bytes)
+  }
 
   needs = read_list(options.levels.path(), options.levels.text(), inputs.parse_levels)
   changes = read_list(options.history.path(), options.history.text(), inputs.parse_history)
   seasons = read_list(options.seasons.path(), options.seasons.text(), inputs.parse_seasons)
-  game = inputs.assemble(disk.read_packs(top), needs, changes, seasons, options.limit.bytes)
+  var game = inputs.assemble(disk.read_packs(top), needs, changes, seasons, options.limit.bytes)
+  if options.shipped is some(folder) { game.shipped = read_shipped(folder.path()) }
   policy = Policy {
     pack_cost: options.pack_cost?.bytes else arrange.usual_pack_cost(game),
     budget: options.budget?.bytes,
@@ -120,9 +134,16 @@ fn run_stage(options: Options, asked: Stage) {
   }
 
   claim before disk.stage(_, _, to) { last io.is_within(to, options.packs.path()) returned false }
+  claim before disk.stage(_, _, to) {
+    if options.shipped is some(shipped) { last io.is_within(to, shipped.path()) returned false }
+  }
 
   (packs, out) = (options.packs.path(), asked.out.path())
   if io.is_within(out, packs) { fail Refusal("{asked.out} is inside the current packs") }
+  if options.shipped is some(shipped) and io.is_within(out, shipped.path()) {
+    fail Refusal("{asked.out} is inside the shipped packs")
+  }
+
   if io.exists(out) { fail Refusal("{asked.out} already exists") }
 
   top = io.Folder.open_to_read(packs)

@@ -28,6 +28,19 @@ cmp packs/base/art/pumpkin.txt staged/packs/halloween.1/art/pumpkin.txt
 cmp packs/winter/art/font.txt staged/packs/base/art/font.txt
 test -x staged/packs/permanent.1/config/prices.txt
 
+# The next release spares a pack, and can't be staged into the shipped folder through a link.
+cp -R staged/packs next
+echo drums > next/music/drums.txt
+{ cat levels.csv; echo town,drums.txt; } > next.csv
+(
+  options="--shipped staged/packs --packs next --levels next.csv ${options#*levels.csv}"
+  approval=$("$PROGRAM" preview $options --today 2027-01-07 | sed -n 's/^Approval code: //p')
+  "$PROGRAM" stage $options --approve "$approval" --out release | grep -q 'download 6 bytes'
+  diff -r staged/packs/music release/packs/music
+  ln -s staged/packs/music live
+  expect_refusal 'is inside the shipped packs' stage --approve "$approval" --out live/release
+)
+
 # The copy of a duplicate that stays keeps its own mode, whatever the dropped copy's was.
 cp packs/music/theme.txt packs/winter/theme.txt
 chmod +x packs/music/theme.txt
