@@ -30,10 +30,8 @@ pub fn arrange(game: Game, forecast: Forecast, policy: Policy) -> Packs {
   choices = first_choices(game, forecast, policy)
   parts = choices.flat_map(choice => choice.option().parts)
   var layout = Layout { choices, groups: parts, limit, policy }
-  if layout.choices.any(choice => choice.has_changed) {
-    layout.groups = combine(layout.groups, limit, pack_cost)
-    layout.improve()
-  } else {
+  is_release = layout.choices.any(choice => choice.has_changed)
+  if not is_release {
     // A rebuild that doesn't pay by itself may do so once its guests can join these groups.
     for edit choice in layout.choices {
       if not choice.is_final {
@@ -42,12 +40,18 @@ pub fn arrange(game: Game, forecast: Forecast, policy: Policy) -> Packs {
     }
   }
 
+  // Combining the groups can make room in a host, and so make another switch pay.
+  loop {
+    layout.groups = combine(take layout.groups, limit, pack_cost)
+    if not (is_release and layout.improve()) { break }
+  }
+
   var packs = game.packs.filter((_, files) => files.is_empty())
   for choice in layout.choices {
     if choice.option().unchanged is not none { packs[choice.pack] = game.installed()[choice.pack] }
   }
 
-  add_groups(edit packs, game, combine(layout.groups, limit, pack_cost))
+  add_groups(edit packs, game, layout.groups)
   packs
 }
 

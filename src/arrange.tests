@@ -143,3 +143,13 @@ test "an unchanged pack isn't charged for a new one, if its busy asset joins a c
   for path in ["prices", "rules"] { add_edits(edit game, path, [1, 2]) }
   expect plan_for(game, 1500).packs == packs_of("a: atlas=1000; b: prices=10 rules=10")
 }
+
+test "a pack is spared into the room that a small asset leaves when it joins its season's pack" {
+  winters = "winter: winter/p=990 winter/x=10; winter.2: winter/q=990 winter/y=10"
+  game = release_of(
+    "a: p=950; c: q=800; winter: winter/p=990; winter.2: winter/q=990",
+    "a: p=950 winter/snow=50; b: sea=900; c: q=800 hat=100; {winters}",
+    pack_limit: 1000,
+  )
+  expect plan_for(game, 1500).packs["b"] == samples.files_of("sea=900 hat=100")
+}

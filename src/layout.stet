@@ -11,8 +11,9 @@ pub data Layout { choices: List<Choice>, groups: List<Group>, limit: Size, polic
 // Another option for one pack. Both are positions.
 data Switch { choice: Size, option: Size }
 
-// Each switch lowers the total cost, or settles a tie by an earlier action, so this ends.
-pub fn Layout.improve(edit self) {
+// Each switch lowers the total cost, or settles a tie by an earlier action, so this ends. Returns
+// whether there were any.
+pub fn Layout.improve(edit self) -> Bool {
   // The largest packs have the most to gain from being spared, so the smallest end up as hosts.
   order = List
     .filled_by(@choices.size, at => Size(at))
@@ -20,7 +21,12 @@ pub fn Layout.improve(edit self) {
     .sorted_by(at => -(@choices[at].options.map(option => option.download()).max() else 0))
   changed = order.filter(at => @choices[at].has_changed)
   same = order.filter(at => not @choices[at].has_changed)
-  while @switch_each(changed) or @spare_together(changed) or @switch_each(same) {}
+  var has_switched = false
+  while @switch_each(changed) or @spare_together(changed) or @switch_each(same) {
+    has_switched = true
+  }
+
+  has_switched
 }
 
 fn Layout.switch_each(edit self, choices: [Size]) -> Bool {

@@ -356,6 +356,23 @@ fn write_game(assets: [SampleAsset], seasons: [Seasons]) {
   write_file("seasons.json", json.encode(entries))
 }
 
+type Change = same | added | edited | renamed | moved(Place)
+
+// Writes the packs as they were before these changes to their files.
+fn write_shipped(current: Tree, changes: [Change; 12]) {
+  write_file("shipped/.keep", "")
+  for at, (pack, path) in current.keys() {
+    contents = current[(pack, path)]
+    match if path == "readme" { Change.same } else { changes[at % 12] } {
+      :same => write_file("shipped/{pack}/{path}", contents)
+      :added => {}
+      :edited => write_file("shipped/{pack}/{path}", "an older version")
+      :renamed => write_file("shipped/{pack}/{path}.old", contents)
+      :moved(from) => write_file("shipped/{from.folder}/{path}", contents)
+    }
+  }
+}
+
 fn read_tree(folder: Str) -> Tree {
   var tree = Tree()
   for name, contents in scenarios.main_host().edit_disk(fake => copy fake.files) {
@@ -379,8 +396,8 @@ fn compare_pack(name: Str, before: Tree, after: Tree) -> StagedPack {
   had = before.filter((file, _) => file.0 == name)
   has = after.filter((file, _) => file.0 == name)
   status = match (had.size, has.size) {
-    (0, _) => "new"
     (_, 0) => "removed"
+    (0, _) => "new"
     else => if had == has { "unchanged" } else { "changed" }
   }
 
@@ -399,6 +416,7 @@ test "for any game, the preview, the manifest and the staged files agree and kee
   assets: SampleAssets,
   seasons: [Seasons; 4],
   slack: FileSize,
+  changes: [Change; 12]?,
 ) with scenarios {
   set_time_limit(120s)
   unlisted = assets.filter(asset => asset.levels.all(level => level is none))
@@ -406,11 +424,20 @@ test "for any game, the preview, the manifest and the staged files agree and kee
   scenarios.run(main, autostart: false, () => {
     write_game(assets, seasons)
     before = read_tree("packs")
-    shown = run_preview_command("--limit {limit}")
+    var options = "--limit {limit}", installed_folder = "packs"
+    if changes is some(since_shipping) {
+      write_shipped(before, since_shipping)
+      options += " --shipped shipped"
+      installed_folder = "shipped"
+    }
+
+    installed = read_tree(installed_folder)
+    shown = run_preview_command(options)
     expect shown.exit_code == 0
     code = shown.stdout.words().last() else panic("the preview is empty")
-    staged = run_command("stage {inputs_given} --limit {limit} --approve {code} --out out")
+    staged = run_command("stage {inputs_given} {options} --approve {code} --out out")
     expect staged.exit_code == 0 and read_tree("packs") == before
+    expect read_tree(installed_folder) == installed
 
     var after = copy before
     for row in table_rows(shown.stdout, "Moves") {
@@ -422,8 +449,10 @@ test "for any game, the preview, the manifest and the staged files agree and kee
 
     expect read_tree("out/packs") == after
 
-    names = Set.of((before.keys() + after.keys()).map(file => file.0)).into_list().sorted()
-    packs = names.map(name => compare_pack(name, before, after))
+    names = Set.of((installed.keys() + before.keys() + after.keys()).map(file => file.0))
+      .into_list()
+      .sorted()
+    packs = names.map(name => compare_pack(name, installed, after))
     download = packs.filter(pack => pack.status != "unchanged").sum(pack => pack.bytes)
     expect packs.all(pack => pack.bytes <= limit)
     expect json.try_decode<StagedManifest>(read_file("out/manifest.json") else "")

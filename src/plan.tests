@@ -615,3 +615,138 @@ test "small seasonal assets stop no rebuild that permanent ones would allow" (
 
   expect plan_for(game, pack_cost).download >= if_permanent.download
 }
+
+// `copied` means that only the asset's first copy has shipped.
+type Change = added | edited | deleted | copied | moved(Place)
+data ReleaseAsset { asset: SampleAsset, change: Change? }
+
+fn sample_release(assets: [ReleaseAsset], slack: u8) -> Game {
+  current = assets.filter(each => each.change != :deleted)
+  var game = feasible_game(current.map(each => each.asset), slack), shipped = Packs()
+  for at, each in current + assets.filter(other => other.change == :deleted) {
+    asset = each.asset
+    places: List<Place> = match each.change {
+      some(:added) => []
+      some(:copied) => [asset.place]
+      some(:moved(from)) => [from]
+      else => [asset.place, asset.duplicate else asset.place]
+    }
+
+    contents = Contents {
+      size: asset.size,
+      digest: [if each.change == :edited { 1 } else { 0 }; 32],
+    }
+
+    for place in places {
+      shipped.get_or_insert(place.folder, Files())["file{at}"] = contents
+    }
+  }
+
+  game.shipped = shipped
+  game
+}
+
+test "every release gets a plan, whose moves pay unless they're repairs" (
+  assets: List<ReleaseAsset>,
+  slack: u8,
+  pack_cost: u8,
+  budget: u8?,
+) {
+  game = sample_release(assets, slack)
+  shipped = game.shipped else panic("it's a release")
+  is_sound = rules.find_faults(game, game.packs).is_empty()
+  unmoved = bytes_to_fetch(shipped, game.packs)
+  is_repair = not is_sound or (budget is some(most) and unmoved > most)
+  plan = plan_for(game, pack_cost, budget.map(most => Size(most))) catch e {
+    expect is_repair and budget is not none and e.message.ends_with("over the budget")
+    return
+  }
+
+  expect (plan.download, plan.download_if_unchanged)
+    == (bytes_to_fetch(shipped, plan.packs), unmoved)
+  expect is_repair
+    or plan.packs == game.packs
+    or plan.download + plan.later < unmoved + plan.later_if_unchanged
+}
+
+fn bytes_to_fetch(shipped: Packs, packs: Packs) -> Int {
+  packs.filter((name, files) => shipped.get(name) != files).values().sum(total_size)
+}
+
+test "shipping the current packs changes no plan" (
+  assets: List<SampleAsset>,
+  slack: u8,
+  pack_cost: u8,
+) {
+  game = feasible_game(assets, slack)
+  expect plan_for(Game { ..game, shipped: game.packs }, pack_cost).packs
+    == plan_for(game, pack_cost).packs
+}
+
+// Makes a release that has only added assets, and needs no repairs.
+fn sample_additions(assets: [(SampleAsset, Bool)], slack: u8) -> Game {
+  var game = feasible_game(assets.map(((asset, _)) => asset), slack)
+  game.packs = plan_for(game, pack_cost: 10_000).packs
+  added =
+    Set.of(List.filled_by(assets.size, at => at).filter(at => assets[at].1).map(at => "file{at}"))
+  var shipped = copy game.packs
+  for name, _ in game.packs {
+    shipped[name].retain((path, _) => not (added.has(path) and game.needs.has(path)))
+  }
+
+  game.shipped = shipped
+  game
+}
+
+test "a release of added assets meets any budget that covers just those" (
+  assets: List<(SampleAsset, Bool)>,
+  slack: u8,
+  pack_cost: u8,
+  extra: u8,
+) {
+  game = sample_additions(assets, slack)
+  added = game.packs.values().sum(total_size) - game.installed().values().sum(total_size)
+  expect plan_for(game, pack_cost, Size(added + extra)).download <= added + extra
+  if added > 0 {
+    expect plan_for(game, pack_cost, Size(added - 1)) fails Refusal { .. }
+  }
+}
+
+test "no unchanged pack is downloaded just to take other packs' assets" (
+  assets: List<(SampleAsset, Bool)>,
+  slack: u8,
+  pack_cost: u8,
+) {
+  game = sample_additions(assets, slack)
+  for name, files in plan_for(game, pack_cost).packs {
+    if game.packs.get(name) is some(had) and game.installed()[name] == had {
+      expect files == had or had.any((path, _) => not files.has(path))
+    }
+  }
+}
+
+test "no pack is left with one added asset that would cost less in a downloaded pack or a new one" (
+  assets: List<(SampleAsset, Bool)>,
+  slack: u8,
+  pack_cost: u8,
+) {
+  game = sample_additions(assets, slack)
+  shipped = game.installed()
+  plan = plan_for(game, pack_cost)
+  downloaded = plan.packs.filter((name, files) => shipped.get(name) != files)
+  for name, files in downloaded {
+    if game.packs.get(name) != files { continue }
+    [path] = files.keys().filter(each => not shipped[name].has(each)) else continue
+    if game.needs[path].all(level => level.seasons.size == 1) { continue }
+    for host in downloaded.keys() + ["new"] {
+      if host == name or game.season_of(host) is not none { continue }
+      var spared = copy plan.packs
+      spared[name] = shipped[name]
+      spared.get_or_insert(host, Files())[path] = files[path]
+      cost = bytes_to_fetch(shipped, spared)
+        + plan.forecast.later_downloads(game, spared)
+        + if host == "new" { pack_cost } else { 0 }
+      expect total_size(spared[host]) > game.pack_limit or cost >= plan.download + plan.later
+    }
+  }
+}
