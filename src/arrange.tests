@@ -153,3 +153,11 @@ test "a pack is spared into the room that a small asset leaves when it joins its
   )
   expect plan_for(game, 1500).packs["b"] == samples.files_of("sea=900 hat=100")
 }
+
+test "of two packs that could host each other's assets, the one that saves more is spared" {
+  var game = release_of("a: p=2300; b: q=2200", "a: p=2300 x=70; b: q=2200 y=180")
+  expect plan_for(game, 5000).packs == packs_of("a: p=2300; b: q=2200 x=70 y=180")
+
+  add_edits(edit game, "q", [1, 2])
+  expect plan_for(game, 5000).packs == packs_of("a: p=2300 x=70 y=180; b: q=2200")
+}

@@ -14,11 +14,11 @@ data Switch { choice: Size, option: Size }
 // Each switch lowers the total cost, or settles a tie by an earlier action, so this ends. Returns
 // whether there were any.
 pub fn Layout.improve(edit self) -> Bool {
-  // The largest packs have the most to gain from being spared, so the smallest end up as hosts.
+  // The packs with the most to gain go first, so that those with the least end up as hosts.
   order = List
     .filled_by(@choices.size, at => Size(at))
     .filter(at => not @choices[at].is_final)
-    .sorted_by(at => -(@choices[at].options.map(option => option.download()).max() else 0))
+    .sorted_by(at => -@choices[at].most_to_gain(@policy.pack_cost))
   changed = order.filter(at => @choices[at].has_changed)
   same = order.filter(at => not @choices[at].has_changed)
   var has_switched = false

@@ -86,6 +86,11 @@ pub data Choice {
 
 pub fn Choice.option(self) -> read Option { @options[@chosen] }
 
+pub fn Choice.most_to_gain(self, pack_cost: Size) -> i128 {
+  least = @options.map(option => option.least_cost()).min() else panic("any pack can be rebuilt")
+  @option().cost(pack_cost) - least
+}
+
 pub fn Choice.find(self, action: Action) -> Size? {
   @options.find_where(option => option.action == action)
 }
