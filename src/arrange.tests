@@ -147,11 +147,11 @@ test "an unchanged pack isn't charged for a new one, if its busy asset joins a c
 test "a pack is spared into the room that a small asset leaves when it joins its season's pack" {
   winters = "winter: winter/p=990 winter/x=10; winter.2: winter/q=990 winter/y=10"
   game = release_of(
-    "a: p=950; c: q=800; winter: winter/p=990; winter.2: winter/q=990",
-    "a: p=950 winter/snow=50; b: sea=900; c: q=800 hat=100; {winters}",
+    "a: p=950; c: q=900; winter: winter/p=990; winter.2: winter/q=990",
+    "a: p=950 winter/snow=50; spring: sea=900; c: q=900 hat=100; {winters}",
     pack_limit: 1000,
   )
-  expect plan_for(game, 1500).packs["b"] == samples.files_of("sea=900 hat=100")
+  expect plan_for(game, 1500).packs["permanent.1"] == samples.files_of("sea=900 hat=100")
 }
 
 test "of two packs that could host each other's assets, the one that saves more is spared" {

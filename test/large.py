@@ -9,6 +9,7 @@ import os
 import pathlib
 import random
 import re
+import shutil
 import subprocess
 import sys
 import time
@@ -83,6 +84,10 @@ def size_of(files):
     return sum(map(len, files.values()))
 
 
+def all_files(packs):
+    return sorted(file for files in packs.values() for file in files.items())
+
+
 def cost_of(packs, updates):
     return sum(
         size_of(files) * sum(not paths.isdisjoint(files) for paths in updates)
@@ -98,8 +103,7 @@ run("stage", "--approve", preview.split()[-1], "--out", "out")
 after = read_packs("out/packs")
 
 assert read_packs("packs") == before
-staged = sorted(file for files in after.values() for file in files.items())
-assert staged == sorted({file for files in before.values() for file in files.items()})
+assert all_files(after) == sorted(set(all_files(before)))
 for name, files in after.items():
     assert size_of(files) <= limit, name
     season = name.split(".")[0]
@@ -119,3 +123,35 @@ print(f"another year costs {without:,} bytes without the moves, and {with_moves:
 estimate = int(re.search(r"later saving\D*([\d,]+) bytes", preview)[1].replace(",", ""))
 assert without - with_moves > download
 assert abs(without - with_moves - estimate) < 0.15 * without
+
+# Those packs ship. The next release adds a small asset to each, and edits a file in every tenth.
+shipped = after
+shutil.rmtree("packs")
+shutil.copytree("out/packs", "packs")
+edited = sorted(shipped)[::10]
+with open("levels.csv", "a") as levels:
+    for name, files in shipped.items():
+        pathlib.Path("packs", name, f"new-in-{name}").write_bytes(bytes(10))
+        levels.write(f"level0,new-in-{name}\n")
+        if name in edited:
+            path = max(files, key=lambda path: len(files[path]))
+            pathlib.Path("packs", name, path).write_bytes(bytes(len(files[path])))
+
+current = read_packs("packs")
+preview = run("preview", "--today", str(today), "--shipped", "out/packs")
+run("stage", "--approve", preview.split()[-1], "--out", "release", "--shipped", "out/packs")
+released = read_packs("release/packs")
+
+# A player follows the manifest.
+player, download = dict(shipped), 0
+for pack in json.loads(pathlib.Path("release/manifest.json").read_text())["packs"]:
+    if pack["status"] == "removed":
+        del player[pack["name"]]
+    elif pack["status"] != "unchanged":
+        player[pack["name"]] = released[pack["name"]]
+        download += size_of(released[pack["name"]])
+
+assert player == released and read_packs("out/packs") == shipped
+assert all_files(player) == all_files(current)
+assert preview.endswith(f"-{download}\n")
+assert download < sum(map(size_of, current.values())) / 2
