@@ -87,7 +87,9 @@ pub fn assemble(
 ) -> Game {
   claim if succeeds { matches_lists(result, needs, entries) }
   claim if succeeds {
-    identical(result.packs, old packs) and result.pack_limit == pack_limit
+    identical(result.packs, old packs)
+      and result.pack_limit == pack_limit
+      and result.shipped is none
   }
 
   var game = Game {

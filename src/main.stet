@@ -94,12 +94,16 @@ fn make_plan(options: Options, top: io.Folder, today: Date) -> Plan {
   }
 
   claim if succeeds {
-    any disk.read_packs(_) returned packs { identical(result.game.packs, packs) }
+    any disk.read_packs(from) returned packs {
+      identical(from, top) and identical(result.game.packs, packs)
+    }
   }
 
   claim if succeeds { (result.game.shipped is none) == (options.shipped is none) }
-  claim if succeeds and result.game.shipped is some(shipped) {
-    any read_shipped(_) returned packs { identical(shipped, packs) }
+  claim if succeeds and options.shipped is some(folder) and result.game.shipped is some(shipped) {
+    any read_shipped(from) returned packs {
+      identical(from, folder.path()) and identical(shipped, packs)
+    }
   }
 
   claim if succeeds { result.game.pack_limit == options.limit.bytes }

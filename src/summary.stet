@@ -101,3 +101,20 @@ fn removed_packs(plan: Plan) -> List<PackSummary> {
     bytes: 0,
   })
 }
+
+// Returns the pack of this name that a player has, after downloading the packs that are called new
+// or changed, and dropping those that are called removed.
+spec fn after_update(plan: Plan, packs: [PackSummary], name: Text) -> Files? {
+  if any pack in packs { pack.name == name and pack.status is :removed } { return none }
+  if any pack in packs { pack.name == name and pack.status is :new | :changed } {
+    return plan.packs.get(name)
+  }
+
+  (plan.game.shipped else plan.game.packs).get(name)
+}
+
+// The harm that a wrong status would do: no player is left with a stale, missing or extra pack.
+pub proof fn players_end_up_with_the_staged_packs(plan: Plan, packs: [PackSummary], name: Text) {
+  require is_summary_of(plan, packs)
+  claim after_update(plan, packs, name) == plan.packs.get(name)
+}
