@@ -32,6 +32,7 @@
 - A pack isn't spared if its shipped self is over the limit or out of season. An added asset that's a
   copy of one that stays in another pack is just dropped.
 - A season's small assets never go into a permanent pack that would otherwise be unchanged.
+- A pack that loses a duplicate is rebuilt, unless it's spared.
 - An empty pack folder is staged as it is, and takes no assets, even if it's new or changed.
 - Files that nothing needs aren't deleted, even once their season is over. The estimate still assumes
   that the studio deletes an asset when it expires.

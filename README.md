@@ -57,7 +57,8 @@ It exits with 1 if it refuses an input or a file fails, and with 2 for a wrong c
 
 | Option | What it is |
 |-|-|
-| `--packs` | A folder with a folder for each pack, as players have them now. An asset is named by its path inside its pack, such as `art/town.txt`. |
+| `--packs` | A folder with a folder for each current pack. An asset is named by its path inside its pack, such as `art/town.txt`. |
+| `--shipped` | Optional: the packs that players have, if they aren't the current ones. They're only compared, so they needn't match the lists or keep any rule. |
 | `--levels` | CSV with the columns `level` and `asset`. Files that no level lists stay in their packs. |
 | `--history` | CSV with the columns `date` and `asset`, and a row for each time that a change shipped. Each date counts as one update. |
 | `--seasons` | JSON like [example/seasons.json](example/seasons.json), or `[]`. A level that no season lists is permanent. A pack is seasonal if a season lists it in `packs`, or if it's named after one, as `winter` and `winter.2` are. |
@@ -70,6 +71,21 @@ Two files clash if their paths differ only in case, or if, ignoring case, one's 
 the other's, as with `ui/Map` and `UI/map/north`. They may be in one pack or in two. If a level needs
 either, the game is refused. Folders may differ only in case, and lists name assets by exact paths.
 
+## Planning a release
+
+If you've edited, added or deleted files since the last release, give both commands `--shipped` with
+that release's packs. The preview then begins with the changes since shipping, and also shows the
+download if nothing is moved. Each status and download is measured against the shipped packs.
+
+Each pack is left, spared or rebuilt, whichever costs least in download, estimate and pack costs, and
+ties go in that order. A pack that's changing anyway is rebuilt for free, apart from the pack cost. One
+that has only gained assets that levels need can be **spared**: just those leave, so it's unchanged.
+They join a pack that's downloaded anyway, or get new ones, which several spared packs may share.
+
+`--budget` covers the whole download. If that's over it with nothing moved, sparing enough packs is a
+repair. The approval code ends with the download in bytes, and is refused if that has changed, or if
+only one of the two runs had `--shipped`. The shipped folder is never written to.
+
 ## Where seasonal assets go
 
 When a permanent pack is rebuilt, its assets that only one season needs are added up, season by
@@ -78,6 +94,7 @@ they only get a new pack of their season where that saves more than the pack cos
 in a permanent pack. Otherwise they're arranged like permanent assets, or join a pack of their season
 that players are downloading anyway. A pack that they don't get isn't counted against the rebuild.
 Assets that have to leave another season's pack go to their own season's, however small they are.
+The assets that leave a spared pack follow the same rules.
 
 ## The estimate
 
@@ -103,8 +120,8 @@ check matches the rules, and that no plan can skip it.
   a needed asset.
 - A file that no level lists stays in each pack that has it, and is added to no other.
 - Its download is within `--budget`.
-- If the current packs keep the first two rules, it either leaves them alone, or its estimated
-  saving is more than its download.
+- If the current packs keep the first two rules and the budget, it either leaves them alone, or its
+  download plus its estimate is less than with nothing moved.
 
 These are **proved**:
 
@@ -114,12 +131,16 @@ These are **proved**:
 - A pack is seasonal exactly when a season lists it, or it's named after one.
 - No needed asset clashes with another file, before or after a plan's moves, and the check for that
   refuses only games that have such a clash.
-- A plan's download is exactly the total size of its new or changed packs.
-- The manifest's JSON and the cells of the preview's Packs table give each pack from before or after
-  the moves once, with its true season, status and size. Those that they call new or changed add up
-  to the download that's in the manifest and in the first row of the preview's Downloads table.
+- A plan's download is exactly the total size of its new or changed packs, compared with the shipped
+  packs if you gave any, and otherwise with the current ones. So is the download if nothing is moved.
+- The manifest's JSON and the cells of the preview's Packs table give each shipped, current or staged
+  pack once, with its true season, status and size. Those that they call new or changed add up to the
+  download that's in the manifest and in the first row of the preview's Downloads table.
+- A player who has the shipped packs, downloads those called new or changed, and drops those called
+  removed, has exactly the plan's packs.
 - The current pack that's chosen to copy each file from has that file, with the plan's contents.
 - Only staging writes files, and it only starts once the code that you gave has passed its check.
+  With `--shipped`, a code only passes if it has the plan's download, and without, if it has none.
 
 The proofs start once the folders, the lists and the command line have been read. They stop before
 the preview's tables are laid out and printed, and before anything is copied or saved. They take two
@@ -130,14 +151,16 @@ These are **only tested**:
 - Reading the folders, lists and options, and refusing those that are wrong.
 - Splitting a path into names, and which names are the same when case is ignored.
 - That the search finds a plan and a useful one, and rebuilds no pack without a reason.
+- Which packs are spared, and that sparing meets a budget that covers the added assets.
 - Where seasonal assets go, and that small ones only get a pack that pays.
 - The estimate, against a day-by-day model.
-- The approval code, and the rest of the preview, including its list of moves. On generated games,
-  making the listed moves has to give exactly the staged files.
-- Staging: that it copies the plan, stays out of the current packs, and leaves a whole folder or none
-  after a crash or a power cut. Each file's digest is checked again as it's copied.
+- The rest of the approval code and of the preview, including its changes since shipping and its list
+  of moves. On generated games, making the listed moves has to give exactly the staged files.
+- Staging: that it copies the plan, stays out of the current and shipped packs, and leaves a whole
+  folder or none after a crash or a power cut. Each file's digest is checked again as it's copied.
 
 On a game of 200,000 small files, a preview takes about 5 seconds and staging about 15. Both read
 every file, so large games take as long as the disk does. The search's time grows with the square of
 the number of new packs, and is about 15 seconds for 16,000 of them. Small assets of 100 seasons, each
-ending on its own day, can double a preview's time.
+ending on its own day, can double a preview's time. With `--shipped`, those files are read too, and
+the search's time also grows with the square of the number of changed packs: 4,000 add about 20 seconds.

@@ -123,7 +123,7 @@ fn rebuild_if_it_pays(
   current = choice.option().unchanged else return
   at = choice.find(:rebuild) else panic("any pack can be rebuilt")
   parts = choice.options[at].parts
-  if choice.option().action != :leave or parts.all(part => part.guests.is_empty()) { return }
+  if parts.all(part => part.guests.is_empty()) { return }
 
   download = regrouped.sum(group => group.size()) + current.size()
   if policy.budget is some(most) and download > most { return }

@@ -81,7 +81,7 @@ pub data Choice {
   has_changed: Bool,  // since shipping, before any moves
   options: List<Option>,
   chosen: Size,
-  is_final: Bool = false,
+  is_final: Bool = false,  // It mustn't be reconsidered.
 }
 
 pub fn Choice.option(self) -> read Option { @options[@chosen] }
