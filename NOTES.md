@@ -1,10 +1,12 @@
 # Notes
 
 ## Open questions
-- **When a pack is spared, which of its assets count toward a season's total?** This assumes only those
-  that leave. So one small new badge is small, however much of its season has shipped in that pack.
-- **What if the download is within `--budget` with nothing moved, but other repairs take it over?** This
-  assumes that packs are spared to make room, and that `the download is over the budget` isn't listed.
+- **What if a pin can't be kept along with rules 1 to 3?** This assumes that the game is refused with
+  exit 1, so that neither the rule nor the pin is broken. It happens in three ways:
+  - A pinned asset that a level needs is in several packs. A row doesn't say which copy the start-up
+    code opens, so none is dropped.
+  - A pinned asset is in a seasonal pack, but is needed at other times.
+  - A pack's pinned files, with those that no level lists, are over the limit by themselves.
 
 ## Rules that must always hold
 1. Every asset that a level needs is in exactly one pack.
@@ -23,6 +25,7 @@
 8. No move puts a file where it would clash with another on a disk that ignores case.
 9. A player who has the shipped packs, downloads those called new or changed, and drops those called
    removed, has exactly the staged packs, with the current version of every file.
+10. No preview lists a move of a pinned file. It's staged in each pack that had it, and in no other.
 
 ## Other rules
 - A needed asset that's in no current pack is an error, even if it has shipped.
@@ -31,6 +34,15 @@
   is shown with the season that it's named after, if any.
 - A pack isn't spared if its shipped self is over the limit or out of season. An added asset that's a
   copy of one that stays in another pack is just dropped.
+- When a pack is spared, only the assets that leave count toward a season's total. So one small new
+  badge is small, however much of its season has shipped in that pack.
+- If the download is within `--budget` with nothing moved, but other repairs take it over, packs are
+  spared to make room, and `the download is over the budget` isn't listed.
+- A pack isn't spared if one of its added assets is pinned. Pins on its shipped assets don't matter.
+- A pin is an exact path in the current packs, and one that names no file there is refused, even if
+  it has shipped. A pins file with no rows still needs its heading, as the other lists do.
+- Pins don't change the estimate for an arrangement, and only count in the approval code through the
+  moves that they lead to. Pinning a file that no level lists changes no move.
 - A season's small assets never go into a permanent pack that would otherwise be unchanged.
 - A pack that loses a duplicate is rebuilt, unless it's spared.
 - An empty pack folder is staged as it is, and takes no assets, even if it's new or changed.
@@ -46,10 +58,11 @@
   Copies that differ are refused. The pack that's left isn't then rebuilt just because its small
   seasonal assets could join one that's downloaded anyway.
 - When a pack is rebuilt, assets that several seasons need go to permanent packs.
-- A season's total in a rebuilt pack leaves out the spare copies that are dropped from it. If it's
-  under the pack cost, the busy assets may get a pack while the stable ones stay, if that costs less.
-- A rebuilt pack's name stays with the files that no level lists, or else with its largest part of
-  the same season. New packs are named `permanent.N` or `SEASON.N`.
+- A season's total in a rebuilt pack leaves out its pinned assets, and the spare copies that are
+  dropped from it. If it's under the pack cost, the busy assets may get a pack while the stable ones
+  stay, if that costs less.
+- A rebuilt pack's name stays with its pinned files and those that no level lists, or else with its
+  largest part of the same season. New packs are named `permanent.N` or `SEASON.N`.
 - A file over the limit is refused, as is a pack whose unlisted files are over it by themselves, and
   a `--budget` that's less than the cheapest repairs that the search finds.
 - A season's name has only letters, digits, `-` and `_`, and isn't `permanent`. Case is ignored when
