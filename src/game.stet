@@ -27,8 +27,12 @@ pub data Game {
   history: Map<Text, List<Date>>,  // the days on which each asset changed
   seasons: List<Season>,
   pack_limit: Size,
-  shipped: Packs? = none,  // These are only compared, so they needn't keep any rule.
+  shipped: Packs? = none,   // These are only compared, so they needn't keep any rule.
+  pins: Set<Text> = Set(),  // the paths that have to stay in their packs, in the order given
 }
+
+// A file that no level lists stays in its pack like a pinned one: nobody has said who uses it.
+pub fn Game.may_move(self, path: Str) -> Bool { @needs.has(path) and not @pins.has(path) }
 
 // Returns the packs that players have, which every status and download is measured against.
 pub fn Game.installed(self) -> read Packs {

@@ -47,6 +47,7 @@ pub fn propose(take game: Game, today: Date, span: Span, policy: Policy) -> Plan
 
   clashes.refuse_clashes(game)
   refuse_if_impossible(game)
+  refuse_impossible_pins(game)
   forecast = Forecast(game, today, span)
   packs = arrange.arrange(game, forecast, policy)
   is_sound = rules.find_faults(game, packs).is_empty()
@@ -110,6 +111,33 @@ fn refuse_if_impossible(game: Game) {
     if total_size(files.filter((path, _) => not game.needs.has(path))) > limit {
       fail Refusal(
         "pack {name} is over the limit with only the files that no level lists: list them, so that they can move"
+      )
+    }
+  }
+}
+
+// A repair can't move a pinned asset, and a pin can't excuse a broken rule.
+fn refuse_impossible_pins(game: Game) {
+  var homes = Map<Text, Text>()
+  for name, files in game.packs {
+    pinned = files.filter((path, _) => game.pins.has(path) and game.needs.has(path))
+    if pinned.is_empty() { continue }
+    for path, contents in pinned {
+      home = homes.get_or_insert(path, name)
+      if home != name {
+        fail Refusal("{path} is pinned, but is in both {home} and {name}: remove one")
+      }
+
+      if not rules.is_in_season(game, name, Map.of_pairs([(path, contents)])) {
+        fail Refusal(
+          "{path} is pinned in the seasonal pack {name}, but is needed at other times: move it or unpin it"
+        )
+      }
+    }
+
+    if total_size(files.filter((path, _) => not game.may_move(path))) > game.pack_limit {
+      fail Refusal(
+        "pack {name} is over the limit with only the files that can't move: unpin some, such as {pinned.key_at(0)}"
       )
     }
   }

@@ -1,5 +1,5 @@
 import ./game { Contents, Files, Level, Period, Season }
-import ./samples { add_edits, game_of, packs_of, today }
+import ./samples { add_edits, game_of, packs_of, today, with_pins }
 
 fn plan_for(game: Game, pack_cost: Size = 10, budget: Size? = none) -> Plan {
   propose(game, today(), 365, Policy { pack_cost, budget })
@@ -335,6 +335,34 @@ test "a pack of nothing but small seasonal assets keeps the stable ones" {
   var game = snow_game("ui: egg=300 yule/snow={size}")
   add_event(edit game, "easter", 4, ["egg"])
   expect plan_for(game, pack_cost: 500).packs == packs_of("ui: egg=300; yule.1: yule/snow={size}")
+}
+
+test "a pinned asset that's in two packs is refused, unless no level lists it" {
+  game = game_of("a: boot=1 spare/x=2; b: boot=1 sky=9 spare/x=3")
+  expect plan_for(with_pins(game, "boot")) fails Refusal {
+    message: "boot is pinned, but is in both a and b: remove one",
+  }
+
+  expect plan_for(with_pins(game, "spare/x")).packs == plan_for(game).packs
+}
+
+test "an asset can't be pinned in a seasonal pack if it's needed at other times" {
+  game = game_of("winter: boot=1 spare/x=1 spring/egg=1 winter/snow=1")
+  expect plan_for(with_pins(game, "winter/snow boot")) fails Refusal {
+    message: "boot is pinned in the seasonal pack winter, but is needed at other times: move it or unpin it",
+  }
+
+  expect plan_for(with_pins(game, "spring/egg")) fails Refusal { .. }
+  expect plan_for(with_pins(game, "winter/snow spare/x")).packs == plan_for(game).packs
+}
+
+test "a pack is refused if its pinned and unlisted files are over the limit together" {
+  other = each("rules", "spare/x")
+  expect plan_for(with_pins(game_of("a: boot=60 {other}=41"), "boot rules")) fails Refusal {
+    message: "pack a is over the limit with only the files that can't move: unpin some, such as boot",
+  }
+
+  expect plan_for(with_pins(game_of("a: boot=60 {other}=40"), "boot rules")).download == 0
 }
 
 type Small = Int where 0 <= it <= 40

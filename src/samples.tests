@@ -59,6 +59,11 @@ pub fn release_of(shipped: Str, current: Str, pack_limit: Size = 4000) -> Game {
   Game { ..game_of(current, pack_limit), shipped: packs_of(shipped) }
 }
 
+// Pins paths that are written as "boot atlas".
+pub fn with_pins(take game: Game, paths: Str) -> Game {
+  Game { ..game, pins: Set.of(paths.words().map(path => "{path}")) }
+}
+
 pub fn today() -> Date { date("2027-01-07") }
 
 pub fn days_from_today(days: Int) -> Date { today().plus_days(days) else panic("it's in range") }
