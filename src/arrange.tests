@@ -1,7 +1,7 @@
 // Examples of releases, in which players have other packs than the current ones.
 import ./plan { Plan }
 import ./game { Refusal }
-import ./samples { add_edits, packs_of, release_of, today }
+import ./samples { add_edits, packs_of, release_of, today, with_pins }
 
 fn plan_for(game: Game, pack_cost: Size = 100, budget: Size? = none) -> Plan {
   plan.propose(game, today(), 365, Policy { pack_cost, budget })
@@ -160,4 +160,20 @@ test "of two packs that could host each other's assets, the one that saves more 
 
   add_edits(edit game, "q", [1, 2])
   expect plan_for(game, 5000).packs == packs_of("a: p=2300 x=70 y=180; b: q=2200")
+}
+
+test "a pin on an added asset stops a pack from being spared, and one on a shipped asset doesn't" {
+  game = release_of("a: sky=1000", "a: sky=1000 cap=5 hat=40")
+  expect plan_for(with_pins(game, "sky")).packs
+    == packs_of("a: sky=1000; permanent.1: cap=5 hat=40")
+  expect plan_for(with_pins(game, "hat")).packs == game.packs
+  expect plan_for(with_pins(game, "hat"), budget: 1044) fails Refusal {
+    message: "the cheapest repairs that were found take 1,045 bytes, which is over the budget",
+  }
+}
+
+test "a pinned asset stays in its current pack, and not in the one that it shipped in" {
+  game = release_of("a: boot=5 sky=900; b: sea=900", "a: sky=900; b: boot=5 sea=900")
+  expect plan_for(game).packs == game.shipped
+  expect plan_for(with_pins(game, "boot")).packs == game.packs
 }

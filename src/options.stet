@@ -67,7 +67,7 @@ fn options_for(
 fn can_spare(game: Game, name: Str, shipped: Files, files: Files) -> Bool {
   game.packs[name].size > shipped.size
     and shipped.all((path, contents) => files.get(path) == contents)
-    and files.all((path, _) => shipped.has(path) or game.needs.has(path))
+    and files.all((path, _) => shipped.has(path) or game.may_move(path))
     and keeps_rules(game, name, shipped)
 }
 

@@ -337,6 +337,35 @@ test "a pack of nothing but small seasonal assets keeps the stable ones" {
   expect plan_for(game, pack_cost: 500).packs == packs_of("ui: egg=300; yule.1: yule/snow={size}")
 }
 
+test "an oversized pack's name stays with its pinned assets, which are never parted" {
+  game = game_of("a: p=50 q=70 r=30 s=40")
+  expect plan_for(with_pins(game, "q")).packs == packs_of("a: q=70 r=30; permanent.1: p=50 s=40")
+  expect plan_for(with_pins(game, "r s")).packs
+    == packs_of("a: r=30 s=40; permanent.1: q=70; permanent.2: p=50")
+}
+
+test "a pack with pinned assets takes others in, and gives up those that aren't pinned" {
+  game = game_of("a: p=60 q=60; winter: tree=5 winter/snow=1")
+  expect plan_for(with_pins(game, "q winter/snow")).packs
+    == packs_of("a: q=60 tree=5; permanent.1: p=60; winter: winter/snow=1")
+}
+
+test "a seasonal asset that's pinned in a permanent pack doesn't count toward its season's total" {
+  snow = each(99, 100)
+  var game = game_of("ui: atlas=1000 prices=20 sled=500 snow={snow}", pack_limit: 20_000)
+  add_event(edit game, "yule", 12, ["sled", "snow"])
+  add_edits(edit game, "prices", monthly(6))
+  home = if snow == 99 { "" } else { "; yule.1:" }
+  expect plan_for(with_pins(game, "sled"), pack_cost: 100).packs
+    == packs_of("permanent.1: prices=20; ui: atlas=1000 sled=500 {home} snow={snow}")
+}
+
+test "a small, pinned asset joins no pack of its season, and its expiry is still estimated" {
+  game = game_of("a: p=60 q=60 winter/snow=5; winter: tree=1 winter/sled=6")
+  plan = plan_for(with_pins(game, "winter/snow"), pack_cost: 500)
+  expect plan.packs["a"] == samples.files_of("p=60 winter/snow=5") and plan.later == 60
+}
+
 test "a pinned asset that's in two packs is refused, unless no level lists it" {
   game = game_of("a: boot=1 spare/x=2; b: boot=1 sky=9 spare/x=3")
   expect plan_for(with_pins(game, "boot")) fails Refusal {
@@ -777,4 +806,90 @@ test "no pack is left with one added asset that would cost less in a downloaded 
       expect total_size(spared[host]) > game.pack_limit or cost >= plan.download + plan.later
     }
   }
+}
+
+fn sample_pins(take game: Game, are_pinned: [Bool]) -> Game {
+  for at, is_pinned in are_pinned {
+    if is_pinned { game.pins.add("file{at}") }
+  }
+
+  game
+}
+
+fn homes_of(packs: Packs, path: Str) -> List<Text> {
+  packs.filter((_, files) => files.has(path)).keys().sorted()
+}
+
+fn SampleAsset.is_in(self, place: Place) -> Bool { @place == place or @duplicate == place }
+
+// Returns whether it could stay as it is in a game that keeps the rules.
+fn SampleAsset.can_stay(self) -> Bool {
+  suits_its_pack = match @place {
+    :winter | :frost => @use == :rink
+    :spring => @use == :meadow
+    else => true
+  }
+
+  @use == :unlisted or (suits_its_pack and (@duplicate else @place) == @place)
+}
+
+test "pins are refused just when no arrangement can keep them" (
+  drawn: List<(SampleAsset, Bool)>,
+  slack: u8,
+  pack_cost: u8,
+) {
+  assets = drawn.map(((asset, _)) => asset)
+  game = sample_pins(feasible_game(assets, slack), drawn.map(((_, is_pinned)) => is_pinned))
+  fixed = drawn.filter(((asset, is_pinned)) => is_pinned or asset.use == :unlisted)
+  is_possible = fixed.all(((asset, _)) => asset.can_stay()) and Place.all.all(place => {
+    fixed.sum(((asset, _)) => if asset.is_in(place) { asset.size } else { 0 }) <= game.pack_limit
+  })
+
+  if is_possible {
+    _ = plan_for(game, pack_cost)
+  } else {
+    expect plan_for(game, pack_cost) fails Refusal { .. }
+  }
+}
+
+test "pinned assets stay in their packs in any release, and change no estimate" (
+  drawn: List<(ReleaseAsset, Bool)>,
+  has_shipped: Bool,
+  slack: u8,
+  pack_cost: u8,
+  budget: u8?,
+) {
+  var unpinned = sample_release(drawn.map(((each, _)) => each), slack)
+  if not has_shipped { unpinned.shipped = none }
+
+  // The test above has the pins that are refused. These are all possible.
+  current = drawn.filter(((each, _)) => each.change != :deleted)
+  unpinned.pack_limit += current.sum(((each, is_pinned)) => {
+    if is_pinned and each.asset.can_stay() { each.asset.size } else { 0 }
+  })
+
+  game =
+    sample_pins(unpinned, current.map(((each, is_pinned)) => is_pinned and each.asset.can_stay()))
+  plan = plan_for(game, pack_cost, budget.map(most => Size(most))) catch e {
+    expect budget is not none and e.message.ends_with("over the budget")
+    return
+  }
+
+  for path in game.pins {
+    expect homes_of(plan.packs, path) == homes_of(game.packs, path)
+  }
+
+  forecast = Forecast(unpinned, today(), 365)
+  expect plan.later == forecast.later_downloads(unpinned, plan.packs)
+  expect plan.later_if_unchanged == forecast.later_downloads(unpinned, game.packs)
+}
+
+test "pinning the files that no level lists changes no plan" (
+  assets: List<ReleaseAsset>,
+  slack: u8,
+  pack_cost: u8,
+) {
+  game = sample_release(assets, slack)
+  pins = Set.of(game.paths().filter(path => not game.needs.has(path)))
+  expect plan_for(Game { ..game, pins }, pack_cost).packs == plan_for(game, pack_cost).packs
 }

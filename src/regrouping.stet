@@ -12,13 +12,13 @@ fn home_season(game: Game, path: Str) -> Text? {
 }
 
 // Returns the seasons whose assets are guests in this pack: if it's permanent, those that come to
-// less than the pack cost.
+// less than the pack cost, without their pinned assets.
 fn small_seasons(game: Game, pack_cost: Size, name: Str, files: Files) -> Set<Text> {
   if game.season_of(name) is not none { return Set() }
 
   var sizes = Map<Text, Int>()
   for path, contents in files {
-    if game.needs.has(path) and home_season(game, path) is some(season) {
+    if game.may_move(path) and home_season(game, path) is some(season) {
       sizes.get_or_insert(season, 0) += contents.size
     }
   }
@@ -26,8 +26,8 @@ fn small_seasons(game: Game, pack_cost: Size, name: Str, files: Files) -> Set<Te
   Set.of(sizes.filter((_, size) => size < pack_cost).keys())
 }
 
-// Returns an item for each file that may move. Nobody has said who uses the files that no level
-// lists, so they come first, as one item that's tied to their pack.
+// Returns an item for each file that may move. The others come first, as one item that's tied to
+// their pack.
 fn items_of(
   game: Game,
   forecast: Forecast,
@@ -39,8 +39,8 @@ fn items_of(
   var fixed = Group { season: game.season_of(name), name }
   var movable = List<Group>()
   for path in files.keys().sorted() {
-    is_needed = game.needs.has(path)
-    season = if is_needed { home_season(game, path) } else { fixed.season }
+    may_move = game.may_move(path)
+    season = if may_move { home_season(game, path) } else { fixed.season }
     contents = files[path]
     load = forecast.file_load(game, path, contents.size, season)
     item = if season is some(home) and small.has(home) {
@@ -58,7 +58,7 @@ fn items_of(
       Group.of_batch(Batch { origin: name, files: [(path, contents)], load }, season)
     }
 
-    if is_needed { movable.push(item) } else { fixed.absorb(item) }
+    if may_move { movable.push(item) } else { fixed.absorb(item) }
   }
 
   if not fixed.is_empty() { movable.insert(0, fixed) }
