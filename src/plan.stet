@@ -24,6 +24,8 @@ pub type Plan {
   claim rules.keeps_files(@game.packs, @packs) and rules.keeps_files(@packs, @game.packs)
   claim rules.keeps_unlisted_in_place(@game, @game.packs, @packs)
   claim rules.keeps_unlisted_in_place(@game, @packs, @game.packs)
+  claim rules.keeps_pins_in_place(@game, @game.packs, @packs)
+  claim rules.keeps_pins_in_place(@game, @packs, @game.packs)
   claim @download == rules.exact_download(@game.shipped else @game.packs, @packs)
   claim @download_if_unchanged
     == if @game.shipped is some(shipped) { rules.exact_download(shipped, @game.packs) } else { 0 }
@@ -55,6 +57,8 @@ pub fn propose(take game: Game, today: Date, span: Span, policy: Policy) -> Plan
     and rules.has_all_files(packs, game.packs)
     and rules.has_unlisted_in_place(game, game.packs, packs)
     and rules.has_unlisted_in_place(game, packs, game.packs)
+    and rules.has_pins_in_place(game, game.packs, packs)
+    and rules.has_pins_in_place(game, packs, game.packs)
   if not is_sound {
     panic("the search proposed an arrangement that breaks the rules")
   }
@@ -150,6 +154,7 @@ pub fn Plan.source_of(self, holders: Map<Text, Text>, pack: Text, path: Text) ->
   proved require @packs.has(pack) and @packs[pack].has(path)
   claim @game.packs.has(result) and @game.packs[result].get(path) == @packs[pack][path]
   claim @game.needs.has(path) or result == pack
+  claim if @game.pins.has(path) { result == pack }
 
   stays = @game.packs.get(pack) is some(files) and files.has(path)
   source = if stays { pack } else { holders[path] }

@@ -179,6 +179,23 @@ pub fn has_unlisted_in_place(game: Game, from: Packs, to: Packs) -> Bool {
   })
 }
 
+// Every pinned file of `from` is in the same pack of `to`, with the same contents.
+pub spec fn keeps_pins_in_place(game: Game, from: Packs, to: Packs) -> Bool {
+  every name, files in from {
+    every path, contents in files {
+      if game.pins.has(path) { to.has(name) and to[name].get(path) == contents }
+    }
+  }
+}
+
+pub fn has_pins_in_place(game: Game, from: Packs, to: Packs) -> Bool {
+  claim result == keeps_pins_in_place(game, from, to)
+
+  from.all((name, files) => {
+    files.all((path, contents) => not game.pins.has(path) or to.get(name)?.get(path) == contents)
+  })
+}
+
 // A pack is new or changed unless players have one with the same name, paths and contents.
 pub spec fn exact_download(before: Packs, after: Packs) -> Int {
   after.entry_list()

@@ -67,3 +67,10 @@ test "a file that no level lists has to stay, even if another pack has the same 
   )
   expect not has_unlisted_in_place(game, game.packs, packs_of(wrong))
 }
+
+test "a pinned asset has to stay in the pack that had it" {
+  game = samples.with_pins(game_of("a: boot=1 tree=2; b: sky=4"), "boot")
+  expect has_pins_in_place(game, game.packs, packs_of("a: boot=1 sky=4; c: tree=2"))
+  wrong = each("a: tree=2; b: boot=1 sky=4", "b: sky=4; c: boot=1 tree=2", "a: boot=3 tree=2")
+  expect not has_pins_in_place(game, game.packs, packs_of(wrong))
+}
