@@ -12,6 +12,10 @@ Need is csv.Csv
 pub data Change { date: Date, asset: Name }
 Change is csv.Csv
 
+// A row of the pins file.
+pub data Pin { asset: Name }
+Pin is csv.Csv
+
 // An item of the seasons file.
 pub data SeasonEntry {
   name: SeasonName,
@@ -38,6 +42,8 @@ fn is_season_name(name: Str) -> Bool {
 pub fn parse_levels(text: Str) -> List<Need> { csv.decode<Need>(text, ',') }
 
 pub fn parse_history(text: Str) -> List<Change> { csv.decode<Change>(text, ',') }
+
+pub fn parse_pins(text: Str) -> List<Pin> { csv.decode<Pin>(text, ',') }
 
 // A misspelled field is refused, since skipping "packs" would make seasonal packs look permanent.
 pub fn parse_seasons(text: Str) -> List<SeasonEntry> { json.decode_strict<List<SeasonEntry>>(text) }
@@ -111,6 +117,16 @@ pub fn assemble(
   check_seasons(game)
   check_assets(game)
   game
+}
+
+// Returns the paths in the order of their first rows.
+pub fn pinned_paths(game: Game, pins: [Pin]) -> Set<Text> {
+  known = Set.of(game.paths())
+  if pins.first_where(pin => not known.has(pin.asset)) is some(pin) {
+    fail Refusal("{pin.asset} is pinned, but isn't in any current pack")
+  }
+
+  Set.of(pins.map(pin => pin.asset))
 }
 
 fn levels_by_asset(needs: [Need], entries: [SeasonEntry]) -> Map<Text, List<Level>> {

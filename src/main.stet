@@ -27,6 +27,7 @@ data Options {
   levels: cli.File,    // CSV with the columns level and asset
   history: cli.File,   // CSV with the columns date and asset
   seasons: cli.File,   // JSON that lists the seasons
+  pins: cli.File?,     // CSV with the column asset, for the files that have to stay in their packs
   limit: ByteCount,    // the largest that a pack may be, such as 200MB or 2GiB
   budget: ByteCount?,  // the most that players may have to download now
   // what a new pack has to save (by default, 10% of the limit or 1% of the game, if less)
@@ -118,6 +119,10 @@ fn make_plan(options: Options, top: io.Folder, today: Date) -> Plan {
   seasons = read_list(options.seasons.path(), options.seasons.text(), inputs.parse_seasons)
   var game = inputs.assemble(disk.read_packs(top), needs, changes, seasons, options.limit.bytes)
   if options.shipped is some(folder) { game.shipped = read_shipped(folder.path()) }
+  if options.pins is some(file) {
+    game.pins = inputs.pinned_paths(game, read_list(file.path(), file.text(), inputs.parse_pins))
+  }
+
   policy = Policy {
     pack_cost: options.pack_cost?.bytes else arrange.usual_pack_cost(game),
     budget: options.budget?.bytes,

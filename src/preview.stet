@@ -139,6 +139,7 @@ fn notes(plan: Plan) -> List<Text> {
     "Files that no level lists, left in their packs",
     paths.filter(path => not game.needs.has(path)),
   )
+  add_note(edit lines, "Pinned files, left in their packs", game.pins.keys())
   add_note(
     edit lines,
     "Assets whose seasons are over, kept all the same",

@@ -20,6 +20,15 @@ test "the notes point out what may be mistakes" {
     """)
 }
 
+test "the note on pins comes between those on unlisted files and on seasons that are over" {
+  game = samples.with_pins(game_of("a: tree=1 spare/x=1 winter/snow=1"), "winter/snow tree")
+  expect notes(plan.propose(game, date("2027-02-01"), 365, Policy { pack_cost: 1 }))[1..] == [
+    "Files that no level lists, left in their packs: 1, such as spare/x",
+    "Pinned files, left in their packs: 2, such as winter/snow",
+    "Assets whose seasons are over, kept all the same: 1, such as winter/snow",
+  ]
+}
+
 test "a repair that saves nothing is shown as a cost" {
   words = preview_of(game_of("a: p=60 q=60; b: q=60")).words().list().join(" ")
   expect words.contains("pack a is over the size limit asset q is in more than one pack")
