@@ -410,6 +410,20 @@ fn compare_pack(name: Str, before: Tree, after: Tree) -> StagedPack {
   StagedPack { name, season, status, bytes: has.values().sum(contents => contents.size) }
 }
 
+// Returns the positions of the chosen assets, apart from those that a repair may have to move.
+fn possible_pins(assets: [SampleAsset], seasons: [Seasons], chosen: [Bool]) -> List<Size> {
+  List.filled_by(assets.size, at => Size(at)).filter(at => {
+    asset = assets[at]
+    chosen[at] and asset.levels.filter_map(level => level).all(level => {
+      (asset.duplicate else asset.place) == asset.place and match asset.place {
+        :base | :taken => true
+        :winter | :frost => seasons[level] == :winter
+        :spring => seasons[level] == :spring
+      }
+    })
+  })
+}
+
 // This looks only at what a studio sees, so it covers the reading, printing and copying that the
 // proofs stop short of.
 test "for any game, the preview, the manifest and the staged files agree and keep the rules" (
@@ -417,10 +431,12 @@ test "for any game, the preview, the manifest and the staged files agree and kee
   seasons: [Seasons; 4],
   slack: FileSize,
   changes: [Change; 12]?,
+  pins: [Bool; 12]?,
 ) with scenarios {
   set_time_limit(120s)
   unlisted = assets.filter(asset => asset.levels.all(level => level is none))
-  limit = max(40, unlisted.sum(asset => asset.size)) + slack
+  pinned = if pins is some(chosen) { possible_pins(assets, seasons, chosen) } else { [] }
+  limit = max(40, unlisted.sum(asset => asset.size) + pinned.sum(at => assets[at].size)) + slack
   scenarios.run(main, autostart: false, () => {
     write_game(assets, seasons)
     before = read_tree("packs")
@@ -429,6 +445,11 @@ test "for any game, the preview, the manifest and the staged files agree and kee
       write_shipped(before, since_shipping)
       options += " --shipped shipped"
       installed_folder = "shipped"
+    }
+
+    if pins is not none {
+      write_pins(pinned.map(at => "art/{at}"))
+      options += " --pins pins.csv"
     }
 
     installed = read_tree(installed_folder)
@@ -442,6 +463,7 @@ test "for any game, the preview, the manifest and the staged files agree and kee
     var after = copy before
     for row in table_rows(shown.stdout, "Moves") {
       (path, from, to) = (row[0], row[1], row[2])
+      expect pinned.all(at => path != "art/{at}")
       expect row[3] == "{before[(from, path)].size}"
       after.swap_remove((from, path))
       after[(to, path)] = before[(from, path)]

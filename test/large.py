@@ -155,3 +155,19 @@ assert player == released and read_packs("out/packs") == shipped
 assert all_files(player) == all_files(current)
 assert preview.endswith(f"-{download}\n")
 assert download < sum(map(size_of, current.values())) / 2
+
+# The same release again, with pins on a tenth of the shipped assets and on some added ones.
+pins = {path: name for name, files in shipped.items() for path in sorted(files)[::10]}
+for name in sorted(shipped)[::2]:
+    if name.split(".")[0] not in seasons:
+        pins[f"new-in-{name}"] = name
+pathlib.Path("pins.csv").write_text("asset\n" + "".join(f"{path}\n" for path in pins))
+options = ["--shipped", "out/packs", "--pins", "pins.csv"]
+preview = run("preview", "--today", str(today), *options)
+run("stage", "--approve", preview.split()[-1], "--out", "pinned", *options)
+pinned = read_packs("pinned/packs")
+
+assert any(path not in released.get(name, {}) for path, name in pins.items())
+assert all(path in pinned[name] for path, name in pins.items())
+assert pinned != current and all_files(pinned) == all_files(current)
+assert f"Pinned files, left in their packs: {len(pins):,}," in preview
