@@ -2,7 +2,9 @@
 import csv
 import json
 import time { Date }
-import ./game { Contents, Game, Level, Packs, Period, Refusal, Season, permanent_prefix }
+import ./game {
+  Contents, Game, Level, Packs, Period, Refusal, Season, holders_of, permanent_prefix,
+}
 
 // A row of the levels file.
 pub data Need { level: Name, asset: Name }
@@ -96,6 +98,7 @@ pub fn assemble(
     identical(result.packs, old packs)
       and result.pack_limit == pack_limit
       and result.shipped is none
+      and result.pins.is_empty()
   }
 
   var game = Game {
@@ -119,10 +122,22 @@ pub fn assemble(
   game
 }
 
+pub spec fn are_listed_pins(paths: Set<Text>, pins: [Pin]) -> Bool {
+  every path: Text {
+    paths.has(path) == any pin in pins { pin.asset == path }
+  }
+}
+
 // Returns the paths in the order of their first rows.
 pub fn pinned_paths(game: Game, pins: [Pin]) -> Set<Text> {
-  known = Set.of(game.paths())
-  if pins.first_where(pin => not known.has(pin.asset)) is some(pin) {
+  claim succeeds == every pin in pins {
+    any _, files in game.packs { files.has(pin.asset) }
+  }
+
+  claim if succeeds { are_listed_pins(result, pins) }
+
+  holders = holders_of(game.packs)
+  if pins.first_where(pin => not holders.has(pin.asset)) is some(pin) {
     fail Refusal("{pin.asset} is pinned, but isn't in any current pack")
   }
 

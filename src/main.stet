@@ -107,6 +107,11 @@ fn make_plan(options: Options, top: io.Folder, today: Date) -> Plan {
     }
   }
 
+  claim if succeeds and options.pins is none { result.game.pins.is_empty() }
+  claim if succeeds and options.pins is not none {
+    any inputs.parse_pins(_) returned pins { inputs.are_listed_pins(result.game.pins, pins) }
+  }
+
   claim if succeeds { result.game.pack_limit == options.limit.bytes }
   claim if succeeds and options.budget is some(budget) { result.download <= budget.bytes }
   claim if succeeds {

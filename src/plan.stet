@@ -177,6 +177,18 @@ proof fn every_copy_matches_the_one_kept(plan: Plan, from: Text, to: Text, path:
   prove any _, files in plan.packs { files.get(path) == plan.game.packs[from][path] }
 }
 
+// The harm that a pin is there to prevent: the start-up code finds its asset in the same pack.
+pub proof fn pinned_assets_have_one_home(plan: Plan, path: Text, from: Text, to: Text) {
+  require plan.game.needs.has(path)
+  require plan.game.packs.has(from) and plan.game.packs[from].has(path)
+  require plan.packs.has(to) and plan.packs[to].has(path)
+  claim if plan.game.pins.has(path) { from == to }
+
+  if not plan.game.pins.has(path) { return }
+  prove plan.packs.has(from) and plan.packs[from].has(path)
+  prove plan.packs.count((_, files) => files.has(path)) == 1
+}
+
 // The harm that the rule about seasons is there to prevent, in the spec's own words.
 pub proof fn permanent_levels_need_no_seasonal_pack(plan: Plan, pack: Text, path: Text) {
   require plan.packs.has(pack) and plan.packs[pack].has(path) and plan.game.needs.has(path)

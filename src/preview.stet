@@ -2,8 +2,8 @@
 // leaves them in view.
 import unicode
 import ./forecast { Forecast, last_needed }
-import ./game { Files, Game, total_size }
-import ./plan { Plan }
+import ./game { Files, Game, holders_of, total_size }
+import ./plan { Plan, pinned_assets_have_one_home }
 import ./rules
 import ./summary { PackSummary, summarize }
 
@@ -57,17 +57,18 @@ fn repairs(plan: Plan) -> List<List<Text>> {
 
 // Lists each asset that leaves a pack, including the spare copies of duplicates.
 fn moves(plan: Plan) -> List<List<Text>> {
-  var homes = Map<Text, Text>()
-  for name, files in plan.packs {
-    for path, _ in files {
-      if plan.game.needs.has(path) { homes[path] = name }
-    }
-  }
+  claim lists_no_pin(result, plan.game)
 
+  homes = holders_of(plan.packs)
   var rows: List<List<Text>> = [["Asset", "From", "To", "Bytes", "Outlook"]]
   for name, files in plan.game.packs {
+    invariant lists_no_pin(rows, plan.game)
+
     for path, contents in files {
-      if homes.get(path) is some(home) and home != name {
+      invariant lists_no_pin(rows, plan.game)
+
+      if plan.game.needs.has(path) and homes.get(path) is some(home) and home != name {
+        proof pinned_assets_have_one_home(plan, path, name, home)
         rows.push([
           path,
           name,
@@ -80,6 +81,11 @@ fn moves(plan: Plan) -> List<List<Text>> {
   }
 
   if rows.size == 1 { [["none"]] } else { rows }
+}
+
+// The first row has the headings.
+spec fn lists_no_pin(rows: [List<Text>], game: Game) -> Bool {
+  rows.size > 0 and every row in rows[1..] { row is [asset, ..] and not game.pins.has(asset) }
 }
 
 fn outlook(game: Game, forecast: Forecast, path: Str) -> Text {
