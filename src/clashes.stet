@@ -48,6 +48,7 @@ pub fn refuse_clashes(game: Game) {
   prove every path in paths {
     every other in paths { not is_clash(game, path, other) }
   } by {
+    // The loop only tried one spelling of each path.
     one_spelling_will_do(game, spellings[name_keys(path)], path, other)
   }
 }

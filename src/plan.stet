@@ -214,9 +214,10 @@ pub proof fn seasonal_packs_serve_only_their_levels(
     if entry.levels.has(need.level) { entry.name == owner.name }
   }
 
-  // The game's season is the same as the list's entry, so it owns the pack too.
   at = entries.find(owner) else return
   season = plan.game.seasons[at]
+
+  // The game's season is the same as the list's entry, so it owns the pack too.
   prove season.name == owner.name and belongs_to(pack, season.name, season.packs)
   level = plan.game.needs[need.asset].first_where(each => each.name == need.level) else return
 
