@@ -43,6 +43,8 @@
   it has shipped. A pins file with no rows still needs its heading, as the other lists do.
 - Pins don't change the estimate for an arrangement, and only count in the approval code through the
   moves that they lead to. Pinning a file that no level lists changes no move.
+- The search arranges a pack around its pinned assets as it does around files that no level lists.
+  It's greedy, so pinning an asset that would have stayed anyway can change other moves.
 - A season's small assets never go into a permanent pack that would otherwise be unchanged.
 - A pack that loses a duplicate is rebuilt, unless it's spared.
 - An empty pack folder is staged as it is, and takes no assets, even if it's new or changed.

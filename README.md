@@ -62,6 +62,7 @@ It exits with 1 if it refuses an input or a file fails, and with 2 for a wrong c
 | `--levels` | CSV with the columns `level` and `asset`. Files that no level lists stay in their packs. |
 | `--history` | CSV with the columns `date` and `asset`, and a row for each time that a change shipped. Each date counts as one update. |
 | `--seasons` | JSON like [example/seasons.json](example/seasons.json), or `[]`. A level that no season lists is permanent. A pack is seasonal if a season lists it in `packs`, or if it's named after one, as `winter` and `winter.2` are. |
+| `--pins` | Optional: CSV with the column `asset`, for the files that have to stay in their current packs. |
 | `--limit` | The largest that a pack may be, such as `200MB` or `2GiB`. |
 | `--budget` | Optional: the most that players may have to download now. |
 | `--pack-cost` | Optional: what moves have to save for each new pack, unless they're repairs. Lower it for more and smaller packs. By default it's 10% of the limit or 1% of the game, whichever is less. |
@@ -71,6 +72,18 @@ Two files clash if their paths differ only in case, or if, ignoring case, one's 
 the other's, as with `ui/Map` and `UI/map/north`. They may be in one pack or in two. If a level needs
 either, the game is refused. Folders may differ only in case, and lists name assets by exact paths.
 
+## Pinning assets
+
+If your code opens an asset straight from a named pack, list its exact path in a `--pins` file, and
+give that to both commands. It stays where it is in `--packs`, and the other assets are arranged
+around it. Its pack may still be rebuilt or take others in, and the name stays with the pinned files,
+even if that moves the larger part. The preview's notes count the pins. They don't change the estimate
+or the approval code for any given moves.
+
+A pin is refused if it names no file in the current packs. So are pins that stop a repair: one on a
+needed asset that's in several packs, or in a seasonal pack though it's needed at other times, and
+those that keep a pack over the limit. Make that repair by hand, or take the pin out.
+
 ## Planning a release
 
 If you've edited, added or deleted files since the last release, give both commands `--shipped` with
@@ -79,8 +92,9 @@ download if nothing is moved. Each status and download is measured against the s
 
 Each pack is left, spared or rebuilt, whichever costs least in download, estimate and pack costs, and
 ties go in that order. A pack that's changing anyway is rebuilt for free, apart from the pack cost. One
-that has only gained assets that levels need can be **spared**: just those leave, so it's unchanged.
-They join a pack that's downloaded anyway, or get new ones, which several spared packs may share.
+that has only gained assets that levels need, none of them pinned, can be **spared**: just those
+leave, so it's unchanged. They join a pack that's downloaded anyway, or get new ones, which several
+spared packs may share.
 
 `--budget` covers the whole download. If that's over it with nothing moved, sparing enough packs is a
 repair. The approval code ends with the download in bytes, and is refused if that has changed, or if
@@ -94,7 +108,8 @@ they only get a new pack of their season where that saves more than the pack cos
 in a permanent pack. Otherwise they're arranged like permanent assets, or join a pack of their season
 that players are downloading anyway. A pack that they don't get isn't counted against the rebuild.
 Assets that have to leave another season's pack go to their own season's, however small they are.
-The assets that leave a spared pack follow the same rules.
+The assets that leave a spared pack follow the same rules. A pinned asset stays, and doesn't count
+toward its season's total.
 
 ## The estimate
 
@@ -118,7 +133,8 @@ check matches the rules, and that no plan can skip it.
 - A permanent level never depends on a seasonal pack, nor a seasonal level on another season's.
 - The plan alters no file and makes none up. It loses none, apart from the spare, identical copies of
   a needed asset.
-- A file that no level lists stays in each pack that has it, and is added to no other.
+- A file that's pinned, or that no level lists, stays in each pack that has it, and is added to no
+  other.
 - Its download is within `--budget`.
 - If the current packs keep the first two rules and the budget, it either leaves them alone, or its
   download plus its estimate is less than with nothing moved.
@@ -128,6 +144,9 @@ These are **proved**:
 - Those rules are about what was read from your folders and lists, and the `--limit` and `--budget`
   that you gave. No row of the levels file is skipped, and each level has exactly the seasons that
   list it. So if a level needs an asset from a season's pack, that season lists it and no other does.
+- The pins are exactly the paths in the pins file's rows, and there are none without `--pins`. The
+  check of those rows refuses them just when one names no file in the current packs.
+- No row of the preview's Moves table is for a pinned file.
 - A pack is seasonal exactly when a season lists it, or it's named after one.
 - No needed asset clashes with another file, before or after a plan's moves, and the check for that
   refuses only games that have such a clash.
@@ -138,7 +157,8 @@ These are **proved**:
   download that's in the manifest and in the first row of the preview's Downloads table.
 - A player who has the shipped packs, downloads those called new or changed, and drops those called
   removed, has exactly the plan's packs.
-- The current pack that's chosen to copy each file from has that file, with the plan's contents.
+- The current pack that's chosen to copy each file from has that file, with the plan's contents. For a
+  pinned file, it's the pack that it's staged in.
 - Only staging writes files, and it only starts once the code that you gave has passed its check.
   With `--shipped`, a code only passes if it has the plan's download, and without, if it has none.
 
@@ -152,10 +172,13 @@ These are **only tested**:
 - Splitting a path into names, and which names are the same when case is ignored.
 - That the search finds a plan and a useful one, and rebuilds no pack without a reason.
 - Which packs are spared, and that sparing meets a budget that covers the added assets.
+- That pins are only refused for stopping a repair if no arrangement could keep them, that they change
+  no estimate, and that pinning a file that no level lists changes no move.
 - Where seasonal assets go, and that small ones only get a pack that pays.
 - The estimate, against a day-by-day model.
-- The rest of the approval code and of the preview, including its changes since shipping and its list
-  of moves. On generated games, making the listed moves has to give exactly the staged files.
+- The rest of the approval code and of the preview, including its changes since shipping, its notes
+  and the rest of its list of moves. On generated games, making the listed moves has to give exactly
+  the staged files.
 - Staging: that it copies the plan, stays out of the current and shipped packs, and leaves a whole
   folder or none after a crash or a power cut. Each file's digest is checked again as it's copied.
 
