@@ -141,30 +141,33 @@ check matches the rules, and that no plan can skip it.
 
 These are **proved**:
 
-- Those rules are about what was read from your folders and lists, and the `--limit` and `--budget`
-  that you gave. No row of the levels file is skipped, and each level has exactly the seasons that
-  list it. So if a level needs an asset from a season's pack, that season lists it and no other does.
-- The pins are exactly the paths in the pins file's rows, and there are none without `--pins`. The
-  check of those rows refuses them just when one names no file in the current packs.
+- Those rules are checked against the packs, levels and seasons that were read, and the `--limit` and
+  `--budget` that you gave.
+- No row of the levels file is skipped, and each level has exactly the seasons that list it. So if a
+  level needs an asset from a season's pack, that season lists the level and no other does.
+- The pins are exactly the paths in the pins file's rows, and there are none without `--pins`.
+- The check for mistyped pins fails just when a row names no file in the current packs.
 - No row of the preview's Moves table is for a pinned file.
 - A pack is seasonal exactly when a season lists it, or it's named after one.
 - No needed asset clashes with another file, before or after a plan's moves, and the check for that
   refuses only games that have such a clash.
 - A plan's download is exactly the total size of its new or changed packs, compared with the shipped
   packs if you gave any, and otherwise with the current ones. So is the download if nothing is moved.
-- The manifest's JSON and the cells of the preview's Packs table give each shipped, current or staged
-  pack once, with its true season, status and size. Those that they call new or changed add up to the
-  download that's in the manifest and in the first row of the preview's Downloads table.
+- The manifest and the preview's Packs table give each shipped, current or staged pack once, with its
+  true season, status and size. The new and changed packs add up to the download that both report.
 - A player who has the shipped packs, downloads those called new or changed, and drops those called
   removed, has exactly the plan's packs.
-- The current pack that's chosen to copy each file from has that file, with the plan's contents. For a
-  pinned file, it's the pack that it's staged in.
-- Only staging writes files, and it only starts once the code that you gave has passed its check.
-  With `--shipped`, a code only passes if it has the plan's download, and without, if it has none.
+- The source that's chosen for each staged file is a current pack that has it, with the same contents.
+  A pinned file's source is its own pack.
+- Only staging writes files, and it only starts once your approval code has passed its check.
+- With `--shipped`, a code only passes if it ends with the plan's download. A code that ends with a
+  download never passes without `--shipped`. The rest of that check is only tested.
 
 The proofs start once the folders, the lists and the command line have been read. They stop before
 the preview's tables are laid out and printed, and before anything is copied or saved. They take two
 files to be the same if their sizes and SHA-256 digests are, and don't promise that there's a plan.
+They don't cover permissions, empty folders inside a pack, or hidden names beside the packs, such as
+`.git`. Staging leaves out those empty folders and hidden names, and doesn't say so.
 
 These are **only tested**:
 
@@ -172,13 +175,13 @@ These are **only tested**:
 - Splitting a path into names, and which names are the same when case is ignored.
 - That the search finds a plan and a useful one, and rebuilds no pack without a reason.
 - Which packs are spared, and that sparing meets a budget that covers the added assets.
-- That pins are only refused for stopping a repair if no arrangement could keep them, that they change
-  no estimate, and that pinning a file that no level lists changes no move.
+- That pins are only said to stop a repair if no arrangement could keep them.
+- That pins change no estimate, and that pinning a file that no level lists changes no move.
 - Where seasonal assets go, and that small ones only get a pack that pays.
-- The estimate, against a day-by-day model.
-- The rest of the approval code and of the preview, including its changes since shipping, its notes
-  and the rest of its list of moves. On generated games, making the listed moves has to give exactly
-  the staged files.
+- The estimate, against a day-by-day model, and that it uses your history, `--days` and `--today`.
+- That an approval code is refused once a file's contents or the moves have changed.
+- The rest of the preview, including its changes since shipping, its notes and its list of moves. On
+  generated games, making the listed moves has to give exactly the staged files.
 - Staging: that it copies the plan, stays out of the current and shipped packs, and leaves a whole
   folder or none after a crash or a power cut. Each file's digest is checked again as it's copied.
 
