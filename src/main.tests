@@ -266,7 +266,7 @@ test "staging refuses a file whose path, ignoring case, is the folder of an asse
     expect run_command(command) == refused(
       "ART in pack music would clash with art/tree in pack base on a disk that ignores case: rename one"
     )
-    expect not scenarios.main_host().edit_disk(fake => fake.is_folder("out"))
+    expect not has_staged()
   })
 }
 
@@ -1045,5 +1045,32 @@ test "a code from a preview without pins only passes if they lead to the same mo
 
     write_pins(["atlas", "theme"])
     expect stage_with_pins("7ec8f6da9f4e733c").exit_code == 0
+  })
+}
+
+fn given_twice(option: Str) -> CommandResult {
+  CommandResult { exit_code: 2, stderr: "repack: {option} was given more than once (see --help)\n" }
+}
+
+fn has_staged() -> Bool {
+  scenarios.main_host().edit_disk(fake => fake.is_folder("out"))
+}
+
+test "a second levels file is refused" with scenarios {
+  packs = "base: atlas=1000; winter: font=100 sled=500"
+  with_release(packs, packs, () => {
+    write_file("town.csv", "level,asset\ntown,atlas\ntown,font\n")
+    write_file("levels.csv", "level,asset\nrink,font\nrink,sled\n")
+    expect run_command("preview --today 2027-01-07 --levels town.csv {inputs_given} --limit 3000")
+      == given_twice("--levels")
+  })
+}
+
+test "a second pins file is refused, and nothing is staged" with scenarios {
+  with_pinned_game(boot_packs, ["atlas"], () => {
+    write_file("boot.csv", "asset\nboot\n")
+    stage = "stage --approve 2027-01-07-7ec8f6da9f4e733c --out out {inputs_given} {pinned_options}"
+    expect run_command("--pins=boot.csv {stage}") == given_twice("--pins")
+    expect not has_staged()
   })
 }
