@@ -1074,3 +1074,68 @@ test "a second pins file is refused, and nothing is staged" with scenarios {
     expect not has_staged()
   })
 }
+
+// `other` is a value that gives another answer if it's the one that counts.
+table Argument | option: Str   | value: Str     | other: Str | is_input: Bool {
+  packs        | "--packs"     | "packs"        | "missing"  | true
+  shipped      | "--shipped"   | "shipped"      | "missing"  | true
+  levels       | "--levels"    | "levels.csv"   | "missing"  | true
+  history      | "--history"   | "history.csv"  | "missing"  | true
+  seasons      | "--seasons"   | "seasons.json" | "missing"  | true
+  pins         | "--pins"      | "pins.csv"     | "missing"  | true
+  limit        | "--limit"     | "4000"         | "10"       | false
+  budget       | "--budget"    | "4000"         | "10"       | false
+  pack_cost    | "--pack-cost" | "100"          | "9000"     | false
+  days         | "--days"      | "365"          | "10"       | false
+}
+
+data Placing { is_joined: Bool, is_before_command: Bool }
+data Repeat { argument: Argument, placing: Placing, has_same_value: Bool }
+
+// A longer list would nearly always repeat an input.
+type Repeats = List<Repeat> where it.size <= 2
+
+// Gives the repeats, and then each argument with its usual value.
+fn command_line(command: Str, repeats: [Repeat], placings: [Placing]) -> Text {
+  var before = "", after = ""
+  usual = Argument.all.map(argument => {
+    Repeat { argument, placing: placings[Int(argument)], has_same_value: true }
+  })
+
+  for given in repeats + usual {
+    option = given.argument.option
+    value = if given.has_same_value { given.argument.value } else { given.argument.other }
+    edit side = if given.placing.is_before_command and not after.contains(option) {
+      before
+    } else {
+      after
+    }
+
+    side.add(if given.placing.is_joined { " {option}={value}" } else { " {option} {value}" })
+  }
+
+  "{before} {command} {after}"
+}
+
+test "a command line is refused just when it repeats an input, and otherwise the last value counts" (
+  repeats: Repeats,
+  placings: [Placing; 10],
+) with scenarios {
+  set_time_limit(120s)
+  with_hat_and_lamp(() => {
+    write_pins([])
+    preview_with = "preview --today 2020-01-01 --today 2027-01-07"
+    code = "2027-01-07-a8b5793c7af4cd07"
+    stage_with = "stage --approve {code} --approve {code}-70 --out packs --out out"
+    shown = run_command(command_line(preview_with, repeats, placings))
+    staged = run_command(command_line(stage_with, repeats, placings))
+    repeated = repeats.map(repeat => repeat.argument).filter(argument => argument.is_input)
+    if repeated.is_empty() {
+      expect shown == run_command(command_line("preview --today 2027-01-07", [], placings))
+      expect shown.exit_code == 0 and staged.exit_code == 0 and has_staged()
+    } else {
+      expect repeated.any(argument => shown == given_twice(argument.option))
+      expect staged == shown and not has_staged()
+    }
+  })
+}
