@@ -1,12 +1,8 @@
 # Notes
 
 ## Open questions
-- **What if a pin can't be kept along with rules 1 to 3?** This assumes that the game is refused with
-  exit 1, so that neither the rule nor the pin is broken. It happens in three ways:
-  - A pinned asset that a level needs is in several packs. A row doesn't say which copy the start-up
-    code opens, so none is dropped.
-  - A pinned asset is in a seasonal pack, but is needed at other times.
-  - A pack's pinned files, with those that no level lists, are over the limit by themselves.
+- **Should a second `--out` be refused too?** This assumes not: rule 11 is about what's read, and the
+  ticket keeps the last value of every other option. Staging prints the folder that it made.
 
 ## Rules that must always hold
 1. Every asset that a level needs is in exactly one pack.
@@ -26,6 +22,8 @@
 9. A player who has the shipped packs, downloads those called new or changed, and drops those called
    removed, has exactly the staged packs, with the current version of every file.
 10. No preview lists a move of a pinned file. It's staged in each pack that had it, and in no other.
+11. No list or folder of packs is silently replaced by another. Giving `--packs`, `--shipped`,
+    `--levels`, `--history`, `--seasons` or `--pins` more than once is a wrong command line.
 
 ## Other rules
 - A needed asset that's in no current pack is an error, even if it has shipped.
@@ -41,6 +39,7 @@
 - A pack isn't spared if one of its added assets is pinned. Pins on its shipped assets don't matter.
 - A pin is an exact path in the current packs, and one that names no file there is refused, even if
   it has shipped. A pins file with no rows still needs its heading, as the other lists do.
+- Pins that can't be kept along with rules 1 to 3 are refused with exit 1.
 - Pins don't change the estimate for an arrangement, and only count in the approval code through the
   moves that they lead to. Pinning a file that no level lists changes no move.
 - The search arranges a pack around its pinned assets as it does around files that no level lists.

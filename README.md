@@ -68,6 +68,9 @@ It exits with 1 if it refuses an input or a file fails, and with 2 for a wrong c
 | `--pack-cost` | Optional: what moves have to save for each new pack, unless they're repairs. Lower it for more and smaller packs. By default it's 10% of the limit or 1% of the game, whichever is less. |
 | `--days` | Optional: how far to look back, and so ahead. By default it's 365. |
 
+Each of the first six may be given only once, even with the same value. If you repeat any other
+option, the last one counts.
+
 Two files clash if their paths differ only in case, or if, ignoring case, one's path is a folder of
 the other's, as with `ui/Map` and `UI/map/north`. They may be in one pack or in two. If a level needs
 either, the game is refused. Folders may differ only in case, and lists name assets by exact paths.
@@ -171,7 +174,7 @@ They don't cover permissions, empty folders inside a pack, or hidden names besid
 
 These are **only tested**:
 
-- Reading the folders, lists and options, and refusing those that are wrong.
+- Reading the folders, lists and options, and refusing those that are wrong or given twice.
 - Splitting a path into names, and which names are the same when case is ignored.
 - That the search finds a plan and a useful one, and rebuilds no pack without a reason.
 - Which packs are spared, and that sparing meets a budget that covers the added assets.

@@ -181,8 +181,24 @@ fn run(options: Options) {
   }
 }
 
+// A second use of one of these would replace a list or a folder of packs. For the other options,
+// the last use counts.
+const input_options: List<Text> = ["packs", "shipped", "levels", "history", "seasons", "pins"]
+
+// Once cli.read has accepted a command line, each argument that looks like an option is one.
+fn repeated_input() -> Text? {
+  arguments = Env.args()
+  input_options.first_where(name => {
+    arguments.count(argument => argument.cut('=').0 == "--{name}") > 1
+  })
+}
+
 fn main() -> u8 {
   options = cli.read<Options>("repack") catch e { return cli.report(e) }
+  if repeated_input() is some(name) {
+    return cli.report(cli.invalid("repack", "--{name} was given more than once"))
+  }
+
   run(options) catch e {
     message = match e {
       Refusal(refusal) => refusal.message
