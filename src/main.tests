@@ -1139,3 +1139,60 @@ test "a command line is refused just when it repeats an input, and otherwise the
     }
   })
 }
+
+test "a pack that's renamed only in case is refused, and nothing is staged" with scenarios {
+  with_release("Base: atlas=1000", "base: atlas=1000", () => {
+    options = "--limit 3000 --shipped shipped"
+    refusal = refused(
+      "pack base would clash with the shipped pack Base on a disk that ignores case: rename base"
+    )
+    expect run_preview_command(options) == refusal
+
+    code = "2027-01-07-4446ab95aebbe5aa-1000"
+    expect run_command("stage {inputs_given} {options} --approve {code} --out out") == refusal
+    expect not has_staged()
+  })
+}
+
+test "two current packs whose names differ only in case are refused" with scenarios {
+  with_release("none:", "Music: theme=200; music: jingle=100", () => {
+    expect run_preview_command("--limit 3000")
+      == refused("pack music would clash with pack Music on a disk that ignores case: rename one")
+  })
+}
+
+test "two packs whose names differ only in case are accepted if both go" with scenarios {
+  with_release("base: atlas=1000; Demo: intro=300; demo: outro=200", "base: atlas=1000", () => {
+    stdout = """
+      Changes since shipping
+        Pack  Edited  Added  Deleted
+        Demo       0      0        1
+        demo       0      0        1
+
+      Moves
+        none
+
+      Packs
+        Pack  Season  Status     Files  Bytes  Later bytes
+        Demo  -       removed        0      0            0
+        base  -       unchanged      1  1,000            0
+        demo  -       removed        0      0            0
+
+      Notes
+        Days with edits that the estimate replays: 0
+
+      Downloads
+        Download now, for all new or changed packs         0 bytes
+        Download now, if nothing is moved                  0 bytes
+        Estimate for the next 365 days, without the moves  0 bytes
+        Estimate with the moves                            0 bytes
+        Estimated later saving                             0 bytes
+        Estimated net saving                               0 bytes
+
+      Approval code: 2027-01-07-4446ab95aebbe5aa-0
+
+      """
+    expect run_preview_command("--limit 10 --limit 3000 --shipped shipped")
+      == CommandResult { stdout }
+  })
+}
