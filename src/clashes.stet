@@ -1,4 +1,4 @@
-// The rule that files have to be told apart on a disk that ignores case.
+// The rule that files and packs have to be told apart on a disk that ignores case.
 import unicode
 import ./game { Game, Packs, Refusal, holders_of }
 
@@ -97,4 +97,20 @@ proof fn one_spelling_will_do(game: Game, chosen: Text, path: Text, other: Text)
   claim if is_clash(game, path, other) {
     is_clash(game, chosen, other) or is_clash(game, chosen, path)
   }
+}
+
+// None of `packs` has a name that differs only in case from that of one of `others`.
+spec fn are_told_apart(packs: Packs, others: Packs) -> Bool {
+  every name, _ in packs {
+    every other, _ in others {
+      name == other or unicode.name_key(name) != unicode.name_key(other)
+    }
+  }
+}
+
+// Two packs that are only shipped may clash, since players drop both.
+pub spec fn has_no_name_clash(game: Game, packs: Packs) -> Bool {
+  are_told_apart(packs, packs)
+    and are_told_apart(packs, game.packs)
+    and are_told_apart(packs, game.shipped else game.packs)
 }

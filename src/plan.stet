@@ -21,6 +21,7 @@ pub type Plan {
   claim rules.fits_limit(@game, @packs)
   claim rules.respects_seasons(@game, @packs)
   claim clashes.has_no_clash(@game, @game.packs) and clashes.has_no_clash(@game, @packs)
+  claim clashes.has_no_name_clash(@game, @game.packs) and clashes.has_no_name_clash(@game, @packs)
   claim rules.keeps_files(@game.packs, @packs) and rules.keeps_files(@packs, @game.packs)
   claim rules.keeps_unlisted_in_place(@game, @game.packs, @packs)
   claim rules.keeps_unlisted_in_place(@game, @packs, @game.packs)

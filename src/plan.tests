@@ -605,6 +605,49 @@ test "a game is refused just when a needed asset clashes with a file, ignoring c
   expect reasons.is_empty()
 }
 
+// A disk that ignores case takes spellings with the same number for one pack. The last three are
+// like a new pack's name.
+table PackSpelling | text: Str      | number: Int {
+  lower            | "e"            | 1
+  upper            | "E"            | 1
+  acute            | "É"            | 2
+  combining        | "e\u{301}"     | 2
+  new              | "permanent.1"  | 3
+  upper_new        | "Permanent.1"  | 3
+  padded           | "permanent.1 " | 3
+}
+
+type PackSpellings = List<PackSpelling> where it.size <= 3
+
+test "a game is refused just when a current pack's name clashes with another's, ignoring case" (
+  current: PackSpellings,
+  shipped: PackSpellings?,
+) {
+  var game = game_of("oversized: p=60 q=60")
+  for pack in current { game.packs[pack.text] = Files() }
+  game.shipped = shipped.map(packs => Map.of(packs, pack => ("{pack.text}", Files())))
+
+  var reasons = List<Text>()
+  for pack in current {
+    for at, other in current + (shipped else []) {
+      if pack == other or pack.number != other.number { continue }
+      kind = if at < current.size { "pack" } else { "the shipped pack" }
+      reasons.push(
+        "pack {pack.text} would clash with {kind} {other.text} on a disk that ignores case"
+      )
+    }
+  }
+
+  plan = plan_for(game) catch e {
+    expect reasons.any(reason => e.message.starts_with(reason))
+    return
+  }
+
+  expect reasons.is_empty()
+  is_taken = (current + (shipped else [])).any(pack => pack.number == 3)
+  expect homes_of(plan.packs, "q") == [if is_taken { "permanent.2" } else { "permanent.1" }]
+}
+
 // Returns the paths of the assets that only one season needs, wherever that season's assets in a
 // permanent pack come to less than the pack cost.
 fn small_seasonal_paths(assets: [SampleAsset], pack_cost: Size) -> Set<Text> {

@@ -1,4 +1,5 @@
 // What a plan does to each pack. The preview, the manifest and the approval code all start from it.
+import unicode
 import ./game { Files, Packs, is_season_of, total_size }
 import ./plan { Plan }
 import ./rules
@@ -117,4 +118,13 @@ spec fn after_update(plan: Plan, packs: [PackSummary], name: Text) -> Files? {
 pub proof fn players_end_up_with_the_staged_packs(plan: Plan, packs: [PackSummary], name: Text) {
   require is_summary_of(plan, packs)
   claim after_update(plan, packs, name) == plan.packs.get(name)
+}
+
+// So that also holds on a disk that ignores case: downloading or dropping one pack never replaces
+// or deletes a staged one.
+pub proof fn no_entry_is_taken_for_a_staged_pack(plan: Plan, packs: [PackSummary], staged: Text) {
+  require is_summary_of(plan, packs), plan.packs.has(staged)
+  claim every pack in packs {
+    if unicode.name_key(pack.name) == unicode.name_key(staged) { pack.name == staged }
+  }
 }
