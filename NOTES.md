@@ -24,6 +24,7 @@
 10. No preview lists a move of a pinned file. It's staged in each pack that had it, and in no other.
 11. No list or folder of packs is silently replaced by another. Giving `--packs`, `--shipped`,
     `--levels`, `--history`, `--seasons` or `--pins` more than once is a wrong command line.
+12. No staged pack's name differs only in case from another in the manifest.
 
 ## Other rules
 - A needed asset that's in no current pack is an error, even if it has shipped.
@@ -73,8 +74,9 @@
 - Today is the date in UTC. Edits after it, and edits of files that are in no pack, are ignored.
 - Hidden names beside the pack folders are skipped, and other loose files there are refused. So are
   links and special files in a pack.
-- To find clashes, each name in a path is compared as new packs' names are. Besides case, that ignores
-  whitespace at either end, and whether an accented letter is written as one character or two.
+- To find clashes, packs' names and each name in a path are compared as new packs' names are. Besides
+  case, that ignores whitespace at either end, and whether an accented letter is written as one
+  character or two.
 - Staging never replaces a folder. It keeps executable files executable, but doesn't keep files'
   times, or empty folders inside a pack.
 - If the copies of a duplicate differ in being executable, the one that stays in its pack decides.

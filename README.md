@@ -75,6 +75,10 @@ Two files clash if their paths differ only in case, or if, ignoring case, one's 
 the other's, as with `ui/Map` and `UI/map/north`. They may be in one pack or in two. If a level needs
 either, the game is refused. Folders may differ only in case, and lists name assets by exact paths.
 
+A game is also refused if a current pack's name, even an empty one's, differs only in case from
+another current pack's or from a shipped pack's. Two such packs that are only in the shipped folder
+are accepted, since both go.
+
 ## Pinning assets
 
 If your code opens an asset straight from a named pack, list its exact path in a `--pins` file, and
@@ -138,6 +142,7 @@ check matches the rules, and that no plan can skip it.
   a needed asset.
 - A file that's pinned, or that no level lists, stays in each pack that has it, and is added to no
   other.
+- No staged pack's name differs only in case from another in the manifest.
 - Its download is within `--budget`.
 - If the current packs keep the first two rules and the budget, it either leaves them alone, or its
   download plus its estimate is less than with nothing moved.
@@ -154,6 +159,8 @@ These are **proved**:
 - A pack is seasonal exactly when a season lists it, or it's named after one.
 - No needed asset clashes with another file, before or after a plan's moves, and the check for that
   refuses only games that have such a clash.
+- The check of packs' names fails just when a current one differs only in case from another current
+  or shipped one.
 - A plan's download is exactly the total size of its new or changed packs, compared with the shipped
   packs if you gave any, and otherwise with the current ones. So is the download if nothing is moved.
 - The manifest and the preview's Packs table give each shipped, current or staged pack once, with its

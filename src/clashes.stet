@@ -114,3 +114,40 @@ pub spec fn has_no_name_clash(game: Game, packs: Packs) -> Bool {
     and are_told_apart(packs, game.packs)
     and are_told_apart(packs, game.shipped else game.packs)
 }
+
+pub fn refuse_name_clashes(game: Game) {
+  claim succeeds == has_no_name_clash(game, game.packs)
+
+  if find_name_clash(game.packs, game.packs) is some((name, other)) {
+    fail Refusal(
+      "pack {other} would clash with pack {name} on a disk that ignores case: rename one"
+    )
+  }
+
+  if find_name_clash(game.packs, game.installed()) is some((name, other)) {
+    fail Refusal(
+      "pack {name} would clash with the shipped pack {other} on a disk that ignores case: rename {name}"
+    )
+  }
+}
+
+pub fn has_safe_names(game: Game, packs: Packs) -> Bool {
+  claim result == has_no_name_clash(game, packs)
+
+  find_name_clash(packs, packs) is none
+    and find_name_clash(packs, game.packs) is none
+    and find_name_clash(packs, game.installed()) is none
+}
+
+// Returns the names of one of `packs` and one of `others` that differ only in case.
+fn find_name_clash(packs: Packs, others: Packs) -> (Text, Text)? {
+  claim (result is none) == are_told_apart(packs, others)
+
+  spellings = others.keys().group_by(other => unicode.name_key(other))
+  for name, _ in packs {
+    alike = spellings.get(unicode.name_key(name)) else continue
+    if alike.first_where(other => other != name) is some(other) { return (name, other) }
+  }
+
+  none
+}

@@ -48,12 +48,14 @@ pub fn propose(take game: Game, today: Date, span: Span, policy: Policy) -> Plan
         == result.forecast.later_downloads(result.game, result.game.packs)
   }
 
+  clashes.refuse_name_clashes(game)
   clashes.refuse_clashes(game)
   refuse_if_impossible(game)
   refuse_impossible_pins(game)
   forecast = Forecast(game, today, span)
   packs = arrange.arrange(game, forecast, policy)
   is_sound = rules.find_faults(game, packs).is_empty()
+    and clashes.has_safe_names(game, packs)
     and rules.has_all_files(game.packs, packs)
     and rules.has_all_files(packs, game.packs)
     and rules.has_unlisted_in_place(game, game.packs, packs)

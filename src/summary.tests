@@ -15,13 +15,13 @@ test "each pack is listed in order, with its status and its size after the moves
 
 test "each shipped, current or staged pack is listed once, and compared with what shipped" {
   game = release_of(
-    "a: sky=5 sea=1; b: rock=2; winter.1: gone=9; Old: tree=8",
+    "a: sky=5 sea=1; b: rock=2; winter.1: gone=9; Past: tree=8",
     "a: sky=5 sea=1; b: rock=3; copy: sky=5; old: tree=8",
   )
   proposed = plan.propose(game, today(), 365, Policy { pack_cost: 1 })
   expect summarize(proposed).map(pack => "{pack.name} {pack.season else "-"} {pack.status.name}")
     == [
-      "Old - removed",
+      "Past - removed",
       "a - unchanged",
       "b - changed",
       "copy - removed",
