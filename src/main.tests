@@ -1196,3 +1196,38 @@ test "two packs whose names differ only in case are accepted if both go" with sc
       == CommandResult { stdout }
   })
 }
+
+test "the notes count the hidden folders beside the current packs" with scenarios {
+  packs = "base: atlas=1000 credits=20"
+  with_release("{packs}; .attic: config=1", packs, () => {
+    for path in [".git/config", ".boot/config", ".DS_Store"] { write_file("packs/{path}", "c") }
+    stdout = """
+      Changes since shipping
+        none
+
+      Moves
+        none
+
+      Packs
+        Pack  Season  Status     Files  Bytes  Later bytes
+        base  -       unchanged      2  1,020            0
+
+      Notes
+        Days with edits that the estimate replays: 0
+        Hidden folders beside the packs, not staged: 2, such as .boot
+        Files that no level lists, left in their packs: 1, such as credits
+
+      Downloads
+        Download now, for all new or changed packs         0 bytes
+        Download now, if nothing is moved                  0 bytes
+        Estimate for the next 365 days, without the moves  0 bytes
+        Estimate with the moves                            0 bytes
+        Estimated later saving                             0 bytes
+        Estimated net saving                               0 bytes
+
+      Approval code: 2027-01-07-f329616eb7d00398-0
+
+      """
+    expect run_preview_command("--limit 3000 --shipped shipped") == CommandResult { stdout }
+  })
+}
