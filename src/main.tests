@@ -1052,9 +1052,11 @@ fn given_twice(option: Str) -> CommandResult {
   CommandResult { exit_code: 2, stderr: "repack: {option} was given more than once (see --help)\n" }
 }
 
-fn has_staged() -> Bool {
-  scenarios.main_host().edit_disk(fake => fake.is_folder("out"))
+fn is_folder(path: Str) -> Bool {
+  scenarios.main_host().edit_disk(fake => fake.is_folder(path))
 }
+
+fn has_staged() -> Bool { is_folder("out") }
 
 test "a second levels file is refused" with scenarios {
   packs = "base: atlas=1000; winter: font=100 sled=500"
@@ -1229,5 +1231,56 @@ test "the notes count the hidden folders beside the current packs" with scenario
 
       """
     expect run_preview_command("--limit 3000 --shipped shipped") == CommandResult { stdout }
+  })
+}
+
+table EntryName | text: Str {
+  git           | ".git"
+  boot          | ".boot"
+  upper         | ".Trash"
+  dots          | "..old"
+  plain         | "extras"
+  dotted        | "extras.old"
+}
+
+type EntryKind = folder | empty_folder | unreadable_folder | file
+data TopEntry { name: EntryName, kind: EntryKind, is_shipped: Bool }
+
+// One that isn't hidden would be refused if it were a file or unreadable, so it's then a folder.
+fn write_entry(entry: TopEntry) {
+  path = "{if entry.is_shipped { "shipped" } else { "packs" }}/{entry.name.text}"
+  is_hidden = entry.name.text.starts_with(".")
+  if is_hidden and entry.kind == :file { return write_file(path, "x") }
+
+  write_file("{path}/config", "x")
+  if entry.kind == :empty_folder { scenarios.remove_file("{path}/config") }
+  if is_hidden and entry.kind == :unreadable_folder {
+    scenarios.main_host().edit_disk(fake => fake.denied.push("{path}/config"))
+  }
+}
+
+test "each folder among the current packs is staged or noted, and a noted one changes nothing else" (
+  drawn: List<TopEntry>,
+) with scenarios {
+  set_time_limit(120s)
+  entries = Map.of(drawn, entry => ((entry.name, entry.is_shipped), entry)).values()
+  options = "--limit 4000 --shipped shipped"
+  with_hat_and_lamp(() => {
+    for entry in entries.filter(each => not each.name.text.starts_with(".")) { write_entry(entry) }
+    var stdout = run_preview_command(options).stdout
+    for entry in entries.filter(each => each.name.text.starts_with(".")) { write_entry(entry) }
+
+    code = stdout.words().last() else panic("the preview failed")
+    expect run_command("stage {inputs_given} {options} --approve {code} --out out").exit_code == 0
+
+    left_out = EntryName.all
+      .map(name => "{name.text}")
+      .filter(name => is_folder("packs/{name}") and not is_folder("out/packs/{name}"))
+    if left_out.min() is some(first) {
+      note = "Hidden folders beside the packs, not staged: {left_out.size}, such as {first}"
+      stdout = stdout.replace("replays: 0\n", "replays: 0\n  {note}\n")
+    }
+
+    expect run_preview_command(options) == CommandResult { stdout }
   })
 }

@@ -60,6 +60,14 @@ cmp packs/music/album large/packs/music/album
 { seq 2999999; printf '3000000.'; } > packs/music/album
 expect_refusal "that code isn't for this plan" stage --approve "$approval" --out edited
 
+# Hidden links aren't counted. A hidden folder isn't read, or its pipe would be refused.
+ln -s base packs/.alias
+ln -s nowhere packs/.broken
+mkdir packs/.git packs/base/.cache
+mkfifo packs/.git/pipe
+"$PROGRAM" preview $options > preview
+grep -qx '  Hidden folders beside the packs, not staged: 1, such as \.git' preview
+
 ln -s packs/base shortcut
 expect_refusal 'is inside the current packs' stage --approve "$approval" --out shortcut/staged
 
