@@ -74,6 +74,8 @@
 - Today is the date in UTC. Edits after it, and edits of files that are in no pack, are ignored.
 - Hidden names beside the pack folders are skipped, and other loose files there are refused. So are
   links and special files in a pack.
+- The note on hidden folders comes just after the count of days, and names the first in order of name.
+  Hidden files and links don't count, nor does anything in `--shipped`. With none, there's no note.
 - To find clashes, packs' names and each name in a path are compared as new packs' names are. Besides
   case, that ignores whitespace at either end, and whether an accented letter is written as one
   character or two.

@@ -177,7 +177,8 @@ The proofs start once the folders, the lists and the command line have been read
 the preview's tables are laid out and printed, and before anything is copied or saved. They take two
 files to be the same if their sizes and SHA-256 digests are, and don't promise that there's a plan.
 They don't cover permissions, empty folders inside a pack, or hidden names beside the packs, such as
-`.git`. Staging leaves out those empty folders and hidden names, and doesn't say so.
+`.git`. Staging leaves out those empty folders and hidden names. The preview's notes count the hidden
+folders directly in `--packs`, without reading them, and don't mention the rest.
 
 These are **only tested**:
 

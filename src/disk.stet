@@ -9,11 +9,20 @@ import ./game { Contents, Files, Packs, Refusal, holders_of }
 import ./manifest
 import ./plan { Plan }
 
+fn is_hidden(entry: io.Entry) -> Bool { entry.name.starts_with(".") }
+
+// Returns the folders that read_packs leaves out, in order of name.
+pub fn hidden_folders(top: io.Folder) -> List<Text> {
+  top.list()
+    .filter(entry => is_hidden(entry) and entry.stat.kind is :folder)
+    .map(entry => entry.name)
+}
+
 // Each folder in `top` is a pack. Hidden names beside them, such as .git, are left out.
 pub fn read_packs(top: io.Folder) -> Packs {
   var packs = Packs()
   for entry in top.list() {
-    if entry.name.starts_with(".") { continue }
+    if is_hidden(entry) { continue }
     if entry.stat.kind is not :folder {
       fail Refusal("{top.name_of(entry.name)} isn't a pack folder")
     }

@@ -137,8 +137,10 @@ fn make_plan(options: Options, top: io.Folder, today: Date) -> Plan {
 }
 
 fn run_preview(options: Options, today: Date) {
-  proposed = make_plan(options, io.Folder.open_to_read(options.packs.path()), today)
-  io.write_stdout("{preview.describe(proposed)}\nApproval code: {Approval.of(proposed)}\n")
+  top = io.Folder.open_to_read(options.packs.path())
+  proposed = make_plan(options, top, today)
+  description = preview.describe(proposed, disk.hidden_folders(top))
+  io.write_stdout("{description}\nApproval code: {Approval.of(proposed)}\n")
 }
 
 fn run_stage(options: Options, asked: Stage) {

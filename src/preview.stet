@@ -7,13 +7,13 @@ import ./plan { Plan, pinned_assets_have_one_home }
 import ./rules
 import ./summary { PackSummary, summarize }
 
-pub fn describe(plan: Plan) -> Text {
+pub fn describe(plan: Plan, hidden_folders: [Text]) -> Text {
   sections = [
     section("Changes since shipping", changes(plan.game), [:left, :right, :right, :right]),
     section("Repairs that the rules require", repairs(plan), []),
     section("Moves", moves(plan), [:left, :left, :left, :right]),
     section("Packs", packs(plan), [:left, :left, :left, :right, :right, :right]),
-    section("Notes", notes(plan).map(note => [note]), []),
+    section("Notes", notes(plan, hidden_folders).map(note => [note]), []),
     section("Downloads", downloads(plan), [:left, :right, :right]),
   ]
 
@@ -131,8 +131,8 @@ spec fn is_row_for(row: [Text], pack: PackSummary) -> Bool {
     and bytes == decimal_with_commas(pack.bytes)
 }
 
-// Says what the estimate rests on, and points out what may be a mistake in the studio's lists.
-fn notes(plan: Plan) -> List<Text> {
+// Says what the estimate rests on, and points out what may be a mistake in the studio's files.
+fn notes(plan: Plan, hidden_folders: [Text]) -> List<Text> {
   game = plan.game
   forecast = plan.forecast
   paths = game.paths()
@@ -140,6 +140,7 @@ fn notes(plan: Plan) -> List<Text> {
   var lines: List<Text> = [
     "Days with edits that the estimate replays: {forecast.update_days.count()}",
   ]
+  add_note(edit lines, "Hidden folders beside the packs, not staged", hidden_folders)
   add_note(
     edit lines,
     "Files that no level lists, left in their packs",

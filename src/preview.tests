@@ -2,8 +2,8 @@ import time
 import ./arrange { Policy }
 import ./samples { add_edits, date, game_of, release_of, today }
 
-fn preview_of(game: Game, on: time.Date = today()) -> Text {
-  describe(plan.propose(game, on, 365, Policy { pack_cost: 1 }))
+fn preview_of(game: Game, on: time.Date = today(), hidden_folders: [Text] = []) -> Text {
+  describe(plan.propose(game, on, 365, Policy { pack_cost: 1 }), hidden_folders)
 }
 
 test "the notes point out what may be mistakes" {
@@ -22,7 +22,7 @@ test "the notes point out what may be mistakes" {
 
 test "the note on pins comes between those on unlisted files and on seasons that are over" {
   game = samples.with_pins(game_of("a: tree=1 spare/x=1 winter/snow=1"), "winter/snow tree")
-  expect notes(plan.propose(game, date("2027-02-01"), 365, Policy { pack_cost: 1 }))[1..] == [
+  expect notes(plan.propose(game, date("2027-02-01"), 365, Policy { pack_cost: 1 }), [])[1..] == [
     "Files that no level lists, left in their packs: 1, such as spare/x",
     "Pinned files, left in their packs: 2, such as winter/snow",
     "Assets whose seasons are over, kept all the same: 1, such as winter/snow",
@@ -56,6 +56,7 @@ test "a repair that adds to later downloads says so" {
 
 test "a name can't send escape codes to the terminal" {
   expect not preview_of(game_of("a\u{1b}[2J: p\u{1b}=60 q\u{1b}=60 spare/\u{1b}=1")).has(0x1b)
+  expect not preview_of(game_of("a: p=1"), hidden_folders: [".\u{1b}[2J"]).has(0x1b)
 }
 
 test "the changes since shipping come first, and count each pack's files before any moves" {
