@@ -177,3 +177,49 @@ test "a pinned asset stays in its current pack, and not in the one that it shipp
   expect plan_for(game).packs == game.shipped
   expect plan_for(with_pins(game, "boot")).packs == game.packs
 }
+
+// Adds up the download, the estimate and the pack costs.
+fn whole_cost(plan: Plan, pack_cost: Size) -> Int {
+  new_packs = plan.packs.count((name, _) => not plan.game.packs.has(name))
+  plan.download + plan.later + pack_cost * new_packs
+}
+
+// Records an edit on the first of each of these months of 2026.
+fn add_edits_in(edit game: Game, path: Str, months: [Int]) {
+  game.history[path] = months.map(month => samples.date("2026-0{month}-01"))
+}
+
+fn only_takes_in(plan: Plan, pack: Str) -> Bool {
+  (had, has) = (plan.game.packs[pack], plan.packs[pack])
+  has != had and had.all((path, _) => has.has(path))
+}
+
+test "an unchanged permanent pack doesn't take in a season's small asset" {
+  var game =
+    samples.game_of("base: atlas=10000 winter/banner=50; shop: winter/badge=200 prices=50", 20_000)
+  game.seasons[0] = samples.season("winter", "2027-12-01", "2028-01-31")
+  for path in ["winter/banner", "prices"] { add_edits_in(edit game, path, [3, 4, 5]) }
+  proposed = plan_for(game, 1000)
+  expect not only_takes_in(proposed, "shop") and whole_cost(proposed, 1000) <= 11_850
+}
+
+test "an unchanged seasonal pack doesn't take in an asset to save a pack cost" {
+  shipped = "winter: winter/a=10 winter/b=1 winter/c=20"
+  var game = release_of(shipped, "extra: map=20 winter/news=10; {shipped}", 200)
+  game.seasons[0] = samples.season("winter", "2027-01-01", "2028-01-31")
+  add_edits_in(edit game, "winter/a", [3, 4])
+  add_edits_in(edit game, "winter/b", [5])
+  add_edits_in(edit game, "winter/news", [3, 4, 5])
+  proposed = plan_for(game, 40)
+  expect not only_takes_in(proposed, "winter") and whole_cost(proposed, 40) <= 193
+}
+
+test "a pack that gives up just its added asset takes no other in" {
+  var game = release_of("a: sky=20", "a: sky=20 winter/snow=1; winter: hat=1 winter/sled=10")
+  game.seasons[0] = samples.season("winter", "2027-12-01", "2028-01-31")
+  add_edits_in(edit game, "winter/snow", [4, 6])
+  expect plan_for(game, 300).packs
+    == packs_of("a: sky=20 winter/snow=1 hat=1; winter: winter/sled=10")
+  expect plan_for(game, 45).packs
+    == packs_of("a: sky=20; permanent.1: hat=1; winter: winter/sled=10 winter/snow=1")
+}

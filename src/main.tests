@@ -1284,3 +1284,40 @@ test "each folder among the current packs is staged or noted, and a noted one ch
     expect run_preview_command(options) == CommandResult { stdout }
   })
 }
+
+// `edits` are written as "3-01,news", for dates in 2026.
+fn write_winter_lists(needs: Str, edits: Str, opens: Str) {
+  write_file("levels.csv", "level,asset\n" + needs.replace(" ", "\n"))
+  write_file("history.csv", "date,asset\n" + edits.words().map(row => "2026-0{row}\n").join(""))
+  write_file("seasons.json", seasons_json.replace("2027", "2028").replace("2026-12-01", opens))
+}
+
+fn expect_stale(options: Str) {
+  expect run_command("stage {inputs_given} {options} --out out") == refused(
+    "that code isn't for this plan: a file or an option differs from the preview's, so preview again"
+  )
+}
+
+test "a code for moving an asset into an unchanged permanent pack is refused" with scenarios {
+  with_release("none:", "base: atlas=10000 banner=50; shop: badge=200 prices=50", () => {
+    write_winter_lists(
+      "town,atlas rink,banner rink,badge town,prices",
+      "3-01,banner 3-01,prices 4-01,banner 4-01,prices 5-01,banner 5-01,prices",
+      opens: "2027-12-01",
+    )
+    expect_stale("--limit 20000 --pack-cost 1000 --approve 2027-01-07-6b64850525f4ab6f")
+  })
+}
+
+test "a code for moving an asset into an unchanged seasonal pack is refused" with scenarios {
+  with_release("winter: a=10 b=1 c=20", "extra: map=20 news=10; winter: a=10 b=1 c=20", () => {
+    write_winter_lists(
+      "town,map rink,news rink,a rink,b rink,c",
+      "3-01,a 3-01,news 4-01,a 4-01,news 5-01,b 5-01,news",
+      opens: "2027-01-01",
+    )
+    expect_stale(
+      "--limit 200 --pack-cost 40 --shipped shipped --approve 2027-01-07-dd3feb30b451e20c-61"
+    )
+  })
+}
