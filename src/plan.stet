@@ -27,6 +27,7 @@ pub type Plan {
   claim rules.keeps_unlisted_in_place(@game, @packs, @game.packs)
   claim rules.keeps_pins_in_place(@game, @game.packs, @packs)
   claim rules.keeps_pins_in_place(@game, @packs, @game.packs)
+  claim rules.has_no_needless_host(@game, @packs)
   claim @download == rules.exact_download(@game.shipped else @game.packs, @packs)
   claim @download_if_unchanged
     == if @game.shipped is some(shipped) { rules.exact_download(shipped, @game.packs) } else { 0 }
@@ -190,6 +191,15 @@ pub proof fn pinned_assets_have_one_home(plan: Plan, path: Text, from: Text, to:
   if not plan.game.pins.has(path) { return }
   prove plan.packs.has(from) and plan.packs[from].has(path)
   prove plan.packs.count((_, files) => files.has(path)) == 1
+}
+
+// The harm that the rule about hosts is there to prevent: players don't download a pack that they
+// have, unless the studio changed it or it gives up a file.
+pub proof fn packs_that_give_nothing_up_are_unchanged(plan: Plan, pack: Text) {
+  require plan.game.packs.has(pack) and plan.game.installed().get(pack) == plan.game.packs[pack]
+  require plan.packs.has(pack)
+  require every path, _ in plan.game.packs[pack] { plan.packs[pack].has(path) }
+  claim not rules.is_downloaded(plan.game.installed(), pack, plan.packs[pack])
 }
 
 // The harm that the rule about seasons is there to prevent, in the spec's own words.

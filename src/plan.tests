@@ -1,3 +1,4 @@
+import random
 import ./game { Contents, Files, Level, Period, Season }
 import ./samples { add_edits, game_of, packs_of, today, with_pins }
 
@@ -821,6 +822,49 @@ test "no unchanged pack is downloaded just to take other packs' assets" (
   for name, files in plan_for(game, pack_cost).packs {
     if game.packs.get(name) is some(had) and game.installed()[name] == had {
       expect files == had or had.any((path, _) => not files.has(path))
+    }
+  }
+}
+
+// Makes a game whose packs often trade assets. They have a few each, many of them seasonal, and
+// the busy ones share their days.
+fn sample_trades(edit rng: random.Rng) -> Game {
+  edits: List<List<Day>> = [[], [], [1, 2, 3], [1, 2, 3], [1, 2], [4]]
+  uses: List<Use> = [:town, :town, :rink, :rink, :meadow]
+  var assets = List<ReleaseAsset>()
+  for place in rng.sample([Place.a, :b, :taken, :winter], Size(rng.between(2, 3))) {
+    has_changed = rng.chance(0.5)
+    for _ in 0..rng.between(2, 3) {
+      asset = SampleAsset {
+        size: Small(rng.between(1, if rng.chance(0.5) { 5 } else { 40 })),
+        use: uses[rng.below(uses.size)],
+        edits: edits[rng.below(edits.size)],
+        place,
+        duplicate: if rng.chance(0.03) { rng.choice(Place.all) } else { none },
+      }
+
+      is_added = has_changed and rng.chance(0.4)
+      assets.push(ReleaseAsset { asset, change: if is_added { :added } else { none } })
+    }
+  }
+
+  var game = sample_release(assets, u8(rng.below(256)))
+  game.seasons[0].dates = samples.season("winter", "2027-12-01", "2028-01-31").dates
+  if rng.chance(0.3) { game.shipped = none }
+  game
+}
+
+test "where packs trade assets, each that's downloaded would be without those it took in" (
+  seed: u64,
+) {
+  set_time_limit(120s)
+  var rng = random.new(seed)
+  for _ in 0..100 {
+    game = sample_trades(edit rng)
+    for name, files in plan_for(game, Size(rng.below(150))).packs {
+      had = game.installed().get(name) else continue
+      own = files.filter((path, _) => game.packs[name].has(path))
+      expect files == had or own != had
     }
   }
 }

@@ -196,6 +196,24 @@ pub fn has_pins_in_place(game: Game, from: Packs, to: Packs) -> Bool {
   })
 }
 
+// A pack takes nothing in if, without what it takes in, it would be just as players have it.
+pub spec fn has_no_needless_host(game: Game, packs: Packs) -> Bool {
+  every name, files in packs {
+    if (game.shipped else game.packs).get(name) is some(had)
+        and game.packs.get(name) is some(current)
+        and keeps_just(had, current, files) {
+      files == had
+    }
+  }
+}
+
+// Of a pack's current files, those that stay in it are exactly `had`.
+spec fn keeps_just(had: Files, current: Files, staged: Files) -> Bool {
+  every path: Text {
+    had.get(path) == if staged.has(path) { current.get(path) } else { none }
+  }
+}
+
 // A pack is new or changed unless players have one with the same name, paths and contents.
 pub spec fn exact_download(before: Packs, after: Packs) -> Int {
   after.entry_list()
