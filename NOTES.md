@@ -1,6 +1,8 @@
 # Notes
 
 ## Open questions
+- **Does rule 13 cover a pack that gives up just its added assets?** This assumes so, since it's then
+  as players have it. It's spared and takes nothing in, or else keeps one of them and may be a host.
 - **Should a second `--out` be refused too?** This assumes not: rule 11 is about what's read, and the
   ticket keeps the last value of every other option. Staging prints the folder that it made.
 
@@ -25,6 +27,7 @@
 11. No list or folder of packs is silently replaced by another. Giving `--packs`, `--shipped`,
     `--levels`, `--history`, `--seasons` or `--pins` more than once is a wrong command line.
 12. No staged pack's name differs only in case from another in the manifest.
+13. Players never download a pack that they already have just because it took in other packs' assets.
 
 ## Other rules
 - A needed asset that's in no current pack is an error, even if it has shipped.
@@ -45,7 +48,6 @@
   moves that they lead to. Pinning a file that no level lists changes no move.
 - The search arranges a pack around its pinned assets as it does around files that no level lists.
   It's greedy, so pinning an asset that would have stayed anyway can change other moves.
-- A season's small assets never go into a permanent pack that would otherwise be unchanged.
 - A pack that loses a duplicate is rebuilt, unless it's spared.
 - An empty pack folder is staged as it is, and takes no assets, even if it's new or changed.
 - Files that nothing needs aren't deleted, even once their season is over. The estimate still assumes

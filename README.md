@@ -79,6 +79,11 @@ A game is also refused if a current pack's name, even an empty one's, differs on
 another current pack's or from a shipped pack's. Two such packs that are only in the shipped folder
 are accepted, since both go.
 
+## Packs that players already have
+
+A pack that's just as players have it, and gives up none of its files, takes none in, even to save a
+pack cost. Nor does one that gives up just its added assets, since it's then as they have it too.
+
 ## Pinning assets
 
 If your code opens an asset straight from a named pack, list its exact path in a `--pins` file, and
@@ -143,6 +148,7 @@ check matches the rules, and that no plan can skip it.
 - A file that's pinned, or that no level lists, stays in each pack that has it, and is added to no
   other.
 - No staged pack's name differs only in case from another in the manifest.
+- No pack takes in other packs' assets if, without them, it would be just as players have it.
 - Its download is within `--budget`.
 - If the current packs keep the first two rules and the budget, it either leaves them alone, or its
   download plus its estimate is less than with nothing moved.

@@ -133,9 +133,8 @@ fn rebuild_if_it_pays(
   if groups.total_cost(parts, policy.pack_cost) < worth { return }
   if parts.sum(part => part.load_without_guests().cost()) >= worth { return }
 
-  // Only a host's load matters, so the trial needn't copy every file in the game.
   first = regrouped.size
-  var trial = regrouped.map(host => Group { season: host.season, name: host.name, load: host.load })
+  var trial = regrouped.map(host => host.as_host())
   trial.extend(parts)
   guests.settle(edit trial, limit, policy.pack_cost, first)
   cost = groups.total_cost(trial, policy.pack_cost) - groups.total_cost(regrouped, policy.pack_cost)

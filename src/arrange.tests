@@ -221,5 +221,15 @@ test "a pack that gives up just its added asset takes no other in" {
   expect plan_for(game, 300).packs
     == packs_of("a: sky=20 winter/snow=1 hat=1; winter: winter/sled=10")
   expect plan_for(game, 45).packs
-    == packs_of("a: sky=20; permanent.1: hat=1; winter: winter/sled=10 winter/snow=1")
+    == packs_of("a: sky=20; permanent.1: hat=1 winter/snow=1; winter: winter/sled=10")
+}
+
+test "small assets that no permanent pack may take get a pack of their season" {
+  shipped = "a: sky=110; b: sea=140 winter/sled=100"
+  var game = release_of(shipped, "a: sky=110 winter/snow=10; b: sea=140 winter/sled=100", 200)
+  game.seasons[0] = samples.season("winter", "2027-12-01", "2028-01-31")
+  add_edits_in(edit game, "winter/sled", [2, 6, 9])
+  add_edits_in(edit game, "winter/snow", [8])
+  expect plan_for(game, 800).packs
+    == packs_of("a: sky=110; b: sea=140; winter.1: winter/sled=100 winter/snow=10")
 }

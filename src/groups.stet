@@ -1,6 +1,7 @@
 // Sorts files into groups, each of which becomes a pack.
 import ./forecast { Load }
 import ./game { Contents }
+import ./hosting { Difference }
 
 // A seasonal asset that may be in either a permanent pack or one of its season's.
 pub data Guest {
@@ -24,6 +25,7 @@ pub data Group {
   batches: List<Batch> = [],
   guests: List<Guest> = [],
   load: Load = Load.empty(),
+  difference: Difference? = none,  // if it's a rebuilt pack that could end up as players have it
 }
 
 pub fn Group.of_batch(take batch: Batch, season: Text?) -> Group {
@@ -84,9 +86,39 @@ pub fn Group.load_except(self, packs: [Text]) -> Load {
   load
 }
 
+fn Group.difference_except(self, packs: [Text]) -> Difference? {
+  if not @has_files_of(packs) { return @difference }
+
+  @difference?.minus(Group {
+    season: @season,
+    batches: @batches.filter(batch => packs.has(batch.origin)),
+    guests: @guests.filter(guest => packs.has(guest.origin)),
+  })
+}
+
+// Returns what matters of it as a host, once these packs' files have left. So a trial needn't copy
+// every file in the game.
+pub fn Group.as_host(self, packs: [Text] = []) -> Group {
+  Group {
+    season: @season,
+    name: @name,
+    load: @load_except(packs),
+    difference: @difference_except(packs),
+  }
+}
+
+pub fn Group.may_take(self, arriving: Group) -> Bool {
+  @difference?.plus(arriving).is_only_lodgers() != true
+}
+
+pub fn Group.may_give_up(self, leaving: Group) -> Bool {
+  @difference?.minus(leaving).is_only_lodgers() != true
+}
+
 pub fn Group.remove_files_of(edit self, packs: [Text]) {
   if not @has_files_of(packs) { return }
   @load = @load_except(packs)
+  @difference = @difference_except(packs)
   @batches.retain(batch => not packs.has(batch.origin))
   @guests.retain(guest => not packs.has(guest.origin))
 }
@@ -95,6 +127,7 @@ pub fn Group.absorb(edit self, take other: Group) {
   require @season == other.season and (@name is none or other.name is none)
 
   @load.add(other.load)
+  @difference = @difference?.plus(other)
   if other.name is not none { @name = other.name }
   @guests.append(take other.guests)
   for batch in take other.batches {
@@ -212,15 +245,17 @@ pub fn merge_into(
   }
 }
 
-// Returns what it costs to add `group` to one of its season that has room, and that one's position.
+// Returns what it costs to add `group` to one of its season that has room and may take it, and that
+// one's position.
 pub fn cheapest_host(hosts: [Group], group: Group, limit: Size) -> (Int, Size)? {
   most = limit - group.size()
   var best: (Int, Size)? = none
   for at, host in hosts {
     if host.season != group.season or host.size() > most { continue }
     cost = cost_of_joining(host.load, group.load)
-    if cost == 0 { return (cost, at) }
     if best is some((least, _)) and least <= cost { continue }
+    if not host.may_take(group) { continue }
+    if cost == 0 { return (cost, at) }
     best = (cost, at)
   }
 

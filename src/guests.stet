@@ -75,7 +75,7 @@ fn send_home(edit groups: List<Group>, at: Size, limit: Size, pack_cost: Size) -
   for season in guest_seasons(groups[at]) {
     leaving = Group.of_guests(groups[at].guests.filter(guest => guest.season == season), season)
     saving = cost_of_keeping(groups, at, season) - leaving.load.cost()
-    if saving == 0 { continue }
+    if saving == 0 or not groups[at].may_give_up(leaving) { continue }
     match cheapest_host(groups, leaving, limit) {
       some((cost, host)) if cost < saving and cost <= pack_cost => groups[host].absorb(leaving)
       _ if saving > pack_cost => groups.push(leaving)
@@ -83,6 +83,7 @@ fn send_home(edit groups: List<Group>, at: Size, limit: Size, pack_cost: Size) -
     }
 
     groups[at].load = load_without(groups[at], season)
+    groups[at].difference = groups[at].difference?.minus(leaving)
     groups[at].guests.retain(guest => guest.season != season)
     has_moved = true
   }
@@ -100,11 +101,14 @@ fn cost_of_keeping(groups: [Group], at: Size, season: Str) -> Int {
     return group.load.cost() - load_without(group, season).cost()
   }
 
+  // A pack that may not take them only counts if there's no other to compare with.
   joining = List
     .filled_by(groups.size, other => other)
     .filter(other => other != at and groups[other].season is none)
-    .map(other => cost_of_joining(groups[other].load, group.load))
-  group.load.cost() + (joining.min() else 0)
+    .map(
+      other => (not groups[other].may_take(group), cost_of_joining(groups[other].load, group.load))
+    )
+  group.load.cost() + (joining.min()?.1 else 0)
 }
 
 fn load_without(group: Group, season: Str) -> Load {

@@ -92,10 +92,9 @@ fn Layout.switch_if_better(edit self, switches: [Switch]) -> Bool {
     arrivals.extend(@choices[switch.choice].options[switch.option].parts)
   }
 
-  // Only a host's load matters, so the trial needn't copy every file in the game.
   var trial = @groups.filter_map(host => {
     if not host.outlasts(packs) { return none }
-    Group { season: host.season, name: host.name, load: host.load_except(packs) }
+    host.as_host(packs)
   })
 
   place(edit trial, arrivals, @limit, pack_cost)
@@ -128,7 +127,7 @@ fn Layout.lodgers_of(self, packs: [Text]) -> List<Group>? {
   var found = List<Group>()
   for group in @groups {
     if not group.is_one_of(packs) { continue }
-    var lodgers = Group { ..group, name: none }
+    var lodgers = Group { ..group, name: none, difference: none }
     lodgers.remove_files_of(packs)
     if lodgers.is_empty() { continue }
     origins = lodgers.origins()

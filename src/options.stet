@@ -2,6 +2,7 @@
 import ./forecast { Forecast, Load }
 import ./game { Files, Game, total_size }
 import ./groups { Batch, Group }
+import ./hosting { Difference }
 import ./regrouping { regroup }
 import ./rules
 
@@ -60,15 +61,26 @@ fn options_for(
     })
   }
 
-  options.push(Option { action: :rebuild, parts: regroup(game, forecast, pack_cost, name, files) })
+  var parts = regroup(game, forecast, pack_cost, name, files)
+  if game.installed().get(name) is some(installed)
+      and has_all(game.packs[name], installed)
+      and edit parts.first_where(part => part.name is not none) is some(named) {
+    named.difference = Difference(name, installed).plus(named)
+  }
+
+  options.push(Option { action: :rebuild, parts })
   options
 }
 
 fn can_spare(game: Game, name: Str, shipped: Files, files: Files) -> Bool {
   game.packs[name].size > shipped.size
-    and shipped.all((path, contents) => files.get(path) == contents)
+    and has_all(files, shipped)
     and files.all((path, _) => shipped.has(path) or game.may_move(path))
     and keeps_rules(game, name, shipped)
+}
+
+fn has_all(files: Files, wanted: Files) -> Bool {
+  wanted.all((path, contents) => files.get(path) == contents)
 }
 
 pub fn keeps_rules(game: Game, name: Str, files: Files) -> Bool {

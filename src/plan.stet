@@ -63,6 +63,7 @@ pub fn propose(take game: Game, today: Date, span: Span, policy: Policy) -> Plan
     and rules.has_unlisted_in_place(game, packs, game.packs)
     and rules.has_pins_in_place(game, game.packs, packs)
     and rules.has_pins_in_place(game, packs, game.packs)
+    and not rules.has_needless_host(game, packs)
   if not is_sound {
     panic("the search proposed an arrangement that breaks the rules")
   }

@@ -338,6 +338,16 @@ test "a pack of nothing but small seasonal assets keeps the stable ones" {
   expect plan_for(game, pack_cost: 500).packs == packs_of("ui: egg=300; yule.1: yule/snow={size}")
 }
 
+test "small assets keep a new pack if the only other place is one that would then give nothing up" {
+  var game = game_of("a: spare/log=10 spring/egg=31; b: rules=0 spare/x=0 spring/hen=1", 40)
+  add_edits(edit game, "spare/log", [20, 40])
+  add_edits(edit game, "rules", [40])
+  add_edits(edit game, "spare/x", [20])
+  add_edits(edit game, "spring/hen", [120])
+  expect plan_for(game, pack_cost: 64).packs
+    == packs_of("a: spare/log=10; b: rules=0 spare/x=0; spring.1: spring/egg=31 spring/hen=1")
+}
+
 test "an oversized pack's name stays with its pinned assets, which are never parted" {
   game = game_of("a: p=50 q=70 r=30 s=40")
   expect plan_for(with_pins(game, "q")).packs == packs_of("a: q=70 r=30; permanent.1: p=50 s=40")
@@ -687,7 +697,9 @@ test "a season's assets go to its packs, but small ones only get a new pack that
     for host, _ in permanent {
       var kept = plan.packs.filter((other, _) => other != name)
       for path, contents in files { kept[host][path] = contents }
+      gives_nothing_up = game.packs.get(host)?.all((path, _) => kept[host].has(path)) == true
       expect total_size(kept[host]) > game.pack_limit
+        or (gives_nothing_up and kept[host] != game.packs[host])
         or plan.forecast.later_downloads(game, kept) - plan.later > pack_cost
     }
   }

@@ -214,6 +214,22 @@ spec fn keeps_just(had: Files, current: Files, staged: Files) -> Bool {
   }
 }
 
+pub fn has_needless_host(game: Game, packs: Packs) -> Bool {
+  claim result == not has_no_needless_host(game, packs)
+
+  packs.any((name, files) => {
+    had = game.installed().get(name) else return false
+    current = game.packs.get(name) else return false
+    files != had and are_kept_files(had, current, files)
+  })
+}
+
+fn are_kept_files(had: Files, current: Files, staged: Files) -> Bool {
+  claim result == keeps_just(had, current, staged)
+
+  current.filter((path, _) => staged.has(path)) == had
+}
+
 // A pack is new or changed unless players have one with the same name, paths and contents.
 pub spec fn exact_download(before: Packs, after: Packs) -> Int {
   after.entry_list()

@@ -74,3 +74,12 @@ test "a pinned asset has to stay in the pack that had it" {
   wrong = each("a: tree=2; b: boot=1 sky=4", "b: sky=4; c: boot=1 tree=2", "a: boot=3 tree=2")
   expect not has_pins_in_place(game, game.packs, packs_of(wrong))
 }
+
+test "a pack is a needless host if it only differs from what players have by what it took in" {
+  game = samples.release_of("a: p=1 q=2; b: r=3", "a: p=1 q=2; b: r=3 hat=4; new: x=5")
+  needless = each("a: p=1 q=2 x=5; b: r=3 hat=4", "a: p=1 q=2; b: r=3 x=5; new: hat=4")
+  expect has_needless_host(game, packs_of(needless))
+
+  fair = each("a: p=1 q=2; b: r=3 hat=4 x=5", "a: p=1 x=5; b: r=3; new: q=2 hat=4")
+  expect not has_needless_host(game, packs_of(fair))
+}
