@@ -189,7 +189,7 @@ folders directly in `--packs`, without reading them, and don't mention the rest.
 These are **only tested**:
 
 - Reading the folders, lists and options, and refusing those that are wrong or given twice.
-- Splitting a path into names, and which names are the same when case is ignored.
+- Splitting a path into names, and which names of files or packs are the same when case is ignored.
 - That the search finds a plan and a useful one, and rebuilds no pack without a reason.
 - Which packs are spared, and that sparing meets a budget that covers the added assets.
 - That pins are only said to stop a repair if no arrangement could keep them.

@@ -1,5 +1,8 @@
 # Reviews
 
+Nothing here is still open. The bug is fixed, and so are questions 1, 2, 3 and 7, though empty folders
+inside a pack still get no note. On the others, the owner decided that the program stays as it is.
+
 ## 2027-01-08, after pins
 **No bug was found.**
 
