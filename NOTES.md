@@ -48,7 +48,8 @@
   moves that they lead to. Pinning a file that no level lists changes no move.
 - The search arranges a pack around its pinned assets as it does around files that no level lists.
   It's greedy, so pinning an asset that would have stayed anyway can change other moves.
-- A pack that loses a duplicate is rebuilt, unless it's spared.
+- A pack that loses a duplicate is rebuilt, unless it's spared. If that was an added asset, the copy
+  that's kept counts as another pack's for rule 13.
 - An empty pack folder is staged as it is, and takes no assets, even if it's new or changed.
 - Files that nothing needs aren't deleted, even once their season is over. The estimate still assumes
   that the studio deletes an asset when it expires.
