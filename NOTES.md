@@ -1,11 +1,5 @@
 # Notes
 
-## Open questions
-- **Does rule 13 cover a pack that gives up just its added assets?** This assumes so, since it's then
-  as players have it. It's spared and takes nothing in, or else keeps one of them and may be a host.
-- **Should a second `--out` be refused too?** This assumes not: rule 11 is about what's read, and the
-  ticket keeps the last value of every other option. Staging prints the folder that it made.
-
 ## Rules that must always hold
 1. Every asset that a level needs is in exactly one pack.
 2. No pack is over the size limit.
@@ -28,6 +22,7 @@
     `--levels`, `--history`, `--seasons` or `--pins` more than once is a wrong command line.
 12. No staged pack's name differs only in case from another in the manifest.
 13. Players never download a pack that they already have just because it took in other packs' assets.
+    That includes a pack that gives up just its added assets, since it's then as they have it.
 
 ## Other rules
 - A needed asset that's in no current pack is an error, even if it has shipped.
