@@ -4,12 +4,12 @@
 // moved for free. So the search chooses whole packs to leave, spare or rebuild, and regroups the
 // files that are downloaded.
 import unicode
+import ./choices { Choice, fits_limit_and_season }
 import ./forecast { Forecast }
 import ./game { Game, Packs, permanent_prefix, total_size }
 import ./groups { Group }
 import ./guests
 import ./layout { Layout }
-import ./options { Choice, keeps_rules }
 import ./rules
 import ./selection { Candidate }
 
@@ -28,7 +28,7 @@ pub fn usual_pack_cost(game: Game) -> Size {
 pub fn arrange(game: Game, forecast: Forecast, policy: Policy) -> Packs {
   (limit, pack_cost) = (game.pack_limit, policy.pack_cost)
   choices = first_choices(game, forecast, policy)
-  parts = choices.flat_map(choice => choice.option().parts)
+  parts = choices.flat_map(choice => choice.outcome().parts)
   var layout = Layout { choices, groups: parts, limit, policy }
   is_release = layout.choices.any(choice => choice.has_changed)
   if not is_release {
@@ -48,7 +48,7 @@ pub fn arrange(game: Game, forecast: Forecast, policy: Policy) -> Packs {
 
   var packs = game.packs.filter((_, files) => files.is_empty())
   for choice in layout.choices {
-    if choice.option().unchanged is not none { packs[choice.pack] = game.installed()[choice.pack] }
+    if choice.outcome().unchanged is not none { packs[choice.pack] = game.installed()[choice.pack] }
   }
 
   add_groups(edit packs, game, layout.groups)
@@ -87,10 +87,10 @@ fn first_choices(game: Game, forecast: Forecast, policy: Policy) -> List<Choice>
 }
 
 fn candidate_for(choice: Choice, pack_cost: Size) -> Candidate? {
-  kept = choice.options[try choice.find_unchanged()]
-  gains = choice.options.filter_map(option => {
-    if option.unchanged is not none { return none }
-    (option.action, kept.cost(pack_cost) - option.cost(pack_cost))
+  kept = choice.outcomes[try choice.find_unchanged()]
+  gains = choice.outcomes.filter_map(outcome => {
+    if outcome.unchanged is not none { return none }
+    (outcome.action, kept.cost(pack_cost) - outcome.cost(pack_cost))
   })
 
   Candidate {
@@ -120,9 +120,9 @@ fn rebuild_if_it_pays(
   limit: Size,
   policy: Policy,
 ) {
-  current = choice.option().unchanged else return
+  current = choice.outcome().unchanged else return
   at = choice.find(:rebuild) else panic("any pack can be rebuilt")
-  parts = choice.options[at].parts
+  parts = choice.outcomes[at].parts
   if parts.all(part => part.guests.is_empty()) { return }
 
   download = regrouped.sum(group => group.size()) + current.size()
@@ -152,7 +152,7 @@ fn without_duplicates(game: Game, unchanged: Set<Text>, can_be_spared: Set<Text>
   order = game.packs
     .map((name, files) => {
       size = if can_be_spared.has(name) { total_size(files) } else { -total_size(files) }
-      (name, (can_be_spared.has(name), not keeps_rules(game, name, files), size))
+      (name, (can_be_spared.has(name), not fits_limit_and_season(game, name, files), size))
     })
     .sorted_by(((_, rank)) => rank)
     .map(((name, _)) => name)

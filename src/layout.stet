@@ -1,15 +1,15 @@
 // Improves the choices for a release. Each was made as if its pack were alone, but what leaves a
 // pack may join one that's downloaded anyway, or share a new one.
 import ./arrange { Policy }
+import ./choices { Choice }
 import ./groups { Group }
 import ./guests
-import ./options { Choice }
 
-// The groups hold just the parts of the chosen options.
+// The groups hold just the parts of the chosen outcomes.
 pub data Layout { choices: List<Choice>, groups: List<Group>, limit: Size, policy: Policy }
 
-// Another option for one pack. Both are positions.
-data Switch { choice: Size, option: Size }
+// Another outcome for one pack. Both are positions.
+data Switch { choice: Size, outcome: Size }
 
 // Each switch lowers the total cost, or settles a tie by an earlier action, so this ends. Returns
 // whether there were any.
@@ -32,8 +32,8 @@ pub fn Layout.improve(edit self) -> Bool {
 fn Layout.switch_each(edit self, choices: [Size]) -> Bool {
   var has_switched = false
   for choice in choices {
-    for option in 0..@choices[choice].options.size {
-      if option != @choices[choice].chosen and @switch_if_better([Switch { choice, option }]) {
+    for outcome in 0..@choices[choice].outcomes.size {
+      if outcome != @choices[choice].chosen and @switch_if_better([Switch { choice, outcome }]) {
         has_switched = true
       }
     }
@@ -47,11 +47,11 @@ fn Layout.spare_together(edit self, choices: [Size]) -> Bool {
   var switches = Map<Text, Switch>(), parts = List<Group>()
   for at in choices {
     choice = @choices[at]
-    if choice.find(:spare) is some(option)
-        and option != choice.chosen
-        and choice.options[option].least_cost() < choice.option().cost(@policy.pack_cost) {
-      switches[choice.pack] = Switch { choice: at, option }
-      parts.extend(choice.options[option].parts)
+    if choice.find(:spare) is some(outcome)
+        and outcome != choice.chosen
+        and choice.outcomes[outcome].least_cost() < choice.outcome().cost(@policy.pack_cost) {
+      switches[choice.pack] = Switch { choice: at, outcome }
+      parts.extend(choice.outcomes[outcome].parts)
     }
   }
 
@@ -69,8 +69,8 @@ fn Layout.switch_if_better(edit self, switches: [Switch]) -> Bool {
   packs = switches.map(switch => @choices[switch.choice].pack)
   var extra_download = 0, extra_cost = 0, least_later = 0
   for switch in switches {
-    was = @choices[switch.choice].option()
-    next = @choices[switch.choice].options[switch.option]
+    was = @choices[switch.choice].outcome()
+    next = @choices[switch.choice].outcomes[switch.outcome]
     extra_download += next.download() - was.download()
     extra_cost += next.fixed_cost() - was.fixed_cost()
     least_later += next.least_cost() - next.fixed_cost()
@@ -83,13 +83,13 @@ fn Layout.switch_if_better(edit self, switches: [Switch]) -> Bool {
   }
 
   // This is the most that the groups' cost may rise by.
-  wins_ties = switches is [only] and only.option < @choices[only.choice].chosen
+  wins_ties = switches is [only] and only.outcome < @choices[only.choice].chosen
   allowance = -extra_cost - if wins_ties { 0 } else { 1 }
   if i128(least_later) - @cost_of_holding(packs) > allowance { return false }
 
   var arrivals = @lodgers_of(packs) else return false
   for switch in switches {
-    arrivals.extend(@choices[switch.choice].options[switch.option].parts)
+    arrivals.extend(@choices[switch.choice].outcomes[switch.outcome].parts)
   }
 
   var trial = @groups.filter_map(host => {
@@ -105,7 +105,7 @@ fn Layout.switch_if_better(edit self, switches: [Switch]) -> Bool {
   @groups.retain(group => group.outlasts(packs))
   for edit group in @groups { group.remove_files_of(packs) }
   place(edit @groups, arrivals, @limit, pack_cost)
-  for switch in switches { @choices[switch.choice].chosen = switch.option }
+  for switch in switches { @choices[switch.choice].chosen = switch.outcome }
   true
 }
 
@@ -135,7 +135,7 @@ fn Layout.lodgers_of(self, packs: [Text]) -> List<Group>? {
       origins.has(choice.pack)
         and not choice.has_changed
         and choice.find(:leave) is some(at)
-        and choice.options[at].cost(@policy.pack_cost) <= choice.option().cost(@policy.pack_cost)
+        and choice.outcomes[at].cost(@policy.pack_cost) <= choice.outcome().cost(@policy.pack_cost)
     }) {
       return none
     }

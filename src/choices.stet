@@ -1,4 +1,4 @@
-// What can be done with one pack, and what each option costs by itself.
+// What can be done with one pack, and what each action costs by itself.
 import ./forecast { Forecast, Load }
 import ./game { Files, Game, total_size }
 import ./groups { Batch, Group }
@@ -10,51 +10,52 @@ import ./rules
 // Ties go in this order.
 pub type Action = leave | spare | rebuild
 
-pub data Option {
+// What an action makes of a pack.
+pub data Outcome {
   action: Action,
   unchanged: Load? = none,  // the pack, if it ends up as players have it
   parts: List<Group> = [],  // what players download
 }
 
-pub fn Option.download(self) -> Int { @parts.sum(part => part.size()) }
+pub fn Outcome.download(self) -> Int { @parts.sum(part => part.size()) }
 
 // Returns the part of its cost that's the same wherever its parts go.
-pub fn Option.fixed_cost(self) -> Int { @download() + (@unchanged?.cost() else 0) }
+pub fn Outcome.fixed_cost(self) -> Int { @download() + (@unchanged?.cost() else 0) }
 
 // Adds up the download, the estimate and the pack costs.
-pub fn Option.cost(self, pack_cost: Size) -> i128 {
+pub fn Outcome.cost(self, pack_cost: Size) -> i128 {
   i128(@fixed_cost()) + groups.total_cost(@parts, pack_cost)
 }
 
 // No hosts for its parts can bring its cost below this.
-pub fn Option.least_cost(self) -> Int {
+pub fn Outcome.least_cost(self) -> Int {
   @fixed_cost() + @parts.sum(part => part.load_without_guests().cost())
 }
 
-// Returns the options that keep the rules, in the order of their actions. `files` are the pack's
+// Returns the outcomes that keep the rules, in the order of their actions. `files` are the pack's
 // current files, less any duplicates that it has to drop.
-fn options_for(
+fn outcomes_for(
   game: Game,
   forecast: Forecast,
   pack_cost: Size,
   name: Str,
   files: Files,
-) -> List<Option> {
-  var options = List<Option>()
-  if files.size == game.packs[name].size and keeps_rules(game, name, files) {
+) -> List<Outcome> {
+  var outcomes = List<Outcome>()
+  if files.size == game.packs[name].size and fits_limit_and_season(game, name, files) {
     load = forecast.pack_load(game, name, files)
     if rules.is_downloaded(game.installed(), name, files) {
       batch = Batch { origin: name, files: files.map((path, contents) => (path, contents)), load }
       whole = Group { ..Group.of_batch(batch, game.season_of(name)), name }
-      options.push(Option { action: :leave, parts: [whole] })
+      outcomes.push(Outcome { action: :leave, parts: [whole] })
     } else {
-      options.push(Option { action: :leave, unchanged: load })
+      outcomes.push(Outcome { action: :leave, unchanged: load })
     }
   }
 
   if game.shipped?.get(name) is some(shipped) and can_spare(game, name, shipped, files) {
     added = files.filter((path, _) => not shipped.has(path))
-    options.push(Option {
+    outcomes.push(Outcome {
       action: :spare,
       unchanged: forecast.pack_load(game, name, shipped),
       parts: regroup(game, forecast, pack_cost, name, added, keeps_name: false),
@@ -68,48 +69,48 @@ fn options_for(
     named.difference = Difference(name, installed).plus(named)
   }
 
-  options.push(Option { action: :rebuild, parts })
-  options
+  outcomes.push(Outcome { action: :rebuild, parts })
+  outcomes
 }
 
 fn can_spare(game: Game, name: Str, shipped: Files, files: Files) -> Bool {
   game.packs[name].size > shipped.size
     and has_all(files, shipped)
     and files.all((path, _) => shipped.has(path) or game.may_move(path))
-    and keeps_rules(game, name, shipped)
+    and fits_limit_and_season(game, name, shipped)
 }
 
 fn has_all(files: Files, wanted: Files) -> Bool {
   wanted.all((path, contents) => files.get(path) == contents)
 }
 
-pub fn keeps_rules(game: Game, name: Str, files: Files) -> Bool {
+pub fn fits_limit_and_season(game: Game, name: Str, files: Files) -> Bool {
   total_size(files) <= game.pack_limit and rules.is_in_season(game, name, files)
 }
 
-// A current pack's options, and the one that's chosen so far.
+// A current pack's outcomes, and the one that's chosen so far.
 pub data Choice {
   pack: Text,
   has_changed: Bool,  // since shipping, before any moves
-  options: List<Option>,
+  outcomes: List<Outcome>,
   chosen: Size,
   is_final: Bool = false,  // It mustn't be reconsidered.
 }
 
-pub fn Choice.option(self) -> read Option { @options[@chosen] }
+pub fn Choice.outcome(self) -> read Outcome { @outcomes[@chosen] }
 
 pub fn Choice.most_to_gain(self, pack_cost: Size) -> i128 {
-  least = @options.map(option => option.least_cost()).min() else panic("any pack can be rebuilt")
-  @option().cost(pack_cost) - least
+  least = @outcomes.map(outcome => outcome.least_cost()).min() else panic("any pack can be rebuilt")
+  @outcome().cost(pack_cost) - least
 }
 
 pub fn Choice.find(self, action: Action) -> Size? {
-  @options.find_where(option => option.action == action)
+  @outcomes.find_where(outcome => outcome.action == action)
 }
 
-// Finds the option that leaves the pack as players have it. There's at most one.
+// Finds the outcome that leaves the pack as players have it. There's at most one.
 pub fn Choice.find_unchanged(self) -> Size? {
-  @options.find_where(option => option.unchanged is not none)
+  @outcomes.find_where(outcome => outcome.unchanged is not none)
 }
 
 pub fn Choice.cheapest(
@@ -119,13 +120,13 @@ pub fn Choice.cheapest(
   pack: Str,
   files: Files,
 ) -> Choice {
-  options = options_for(game, forecast, pack_cost, pack, files)
+  outcomes = outcomes_for(game, forecast, pack_cost, pack, files)
   chosen =
-    options.find_min_by(option => option.cost(pack_cost)) else panic("any pack can be rebuilt")
+    outcomes.find_min_by(outcome => outcome.cost(pack_cost)) else panic("any pack can be rebuilt")
   Choice {
     pack,
     has_changed: rules.is_downloaded(game.installed(), pack, game.packs[pack]),
-    options,
+    outcomes,
     chosen,
   }
 }
