@@ -10,20 +10,9 @@ import ./game { Game, Packs, permanent_prefix, total_size }
 import ./groups { Group }
 import ./guests
 import ./layout { Layout }
+import ./policy { Policy }
 import ./rules
 import ./selection { Candidate }
-
-pub data Policy {
-  // What one more pack has to save. Without this, every edited file would get a pack of its own.
-  pack_cost: Size,
-  budget: Size? = none,  // the most that players may have to download now
-}
-
-// Scales with the game, so that a generous size limit doesn't rule out every split.
-pub fn usual_pack_cost(game: Game) -> Size {
-  game_size = game.packs.map((_, files) => total_size(files)).sum()
-  min(game.pack_limit / 10, game_size / 100)
-}
 
 pub fn arrange(game: Game, forecast: Forecast, policy: Policy) -> Packs {
   (limit, pack_cost) = (game.pack_limit, policy.pack_cost)

@@ -1,7 +1,7 @@
 import system { FakeDisk }
 import unix
-import ./arrange { Policy }
 import ./game { Game }
+import ./policy { Policy }
 import ./samples
 
 test "a file that's edited after the plan was made stops the staging"

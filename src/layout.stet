@@ -1,9 +1,9 @@
 // Improves the choices for a release. Each was made as if its pack were alone, but what leaves a
 // pack may join one that's downloaded anyway, or share a new one.
-import ./arrange { Policy }
 import ./choices { Choice }
 import ./groups { Group }
 import ./guests
+import ./policy { Policy }
 
 // The groups hold just the parts of the chosen outcomes.
 pub data Layout { choices: List<Choice>, groups: List<Group>, limit: Size, policy: Policy }

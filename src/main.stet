@@ -6,12 +6,12 @@ import settings
 import system
 import time { Date }
 import ./approval { Approval }
-import ./arrange { Policy }
 import ./disk
 import ./forecast { Span }
 import ./game { Packs, Refusal }
 import ./inputs
 import ./plan { Plan }
+import ./policy { Policy, usual_pack_cost }
 import ./preview
 
 // Staging is the only thing that writes. It's only given an approved plan, and a folder that's
@@ -129,7 +129,7 @@ fn make_plan(options: Options, top: io.Folder, today: Date) -> Plan {
   }
 
   policy = Policy {
-    pack_cost: options.pack_cost?.bytes else arrange.usual_pack_cost(game),
+    pack_cost: options.pack_cost?.bytes else usual_pack_cost(game),
     budget: options.budget?.bytes,
   }
 

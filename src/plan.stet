@@ -1,10 +1,11 @@
 // A plan is the only thing that's previewed or staged, and only this module can make one.
 import time { Date }
-import ./arrange { Policy }
+import ./arrange
 import ./clashes
 import ./forecast { Forecast, Span }
 import ./game { Game, Packs, Refusal, are_holders, belongs_to, total_size }
 import ./inputs { Need, SeasonEntry }
+import ./policy { Policy }
 import ./rules
 
 pub type Plan {

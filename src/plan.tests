@@ -119,11 +119,6 @@ test "a new pack has to save more than its cost" {
   expect plan_for(game, pack_cost: 78).packs == game.packs
 }
 
-test "by default, a pack costs the lesser of 10% of the limit and 1% of the game" {
-  expect arrange.usual_pack_cost(game_of("a: p=300; b: q=400", pack_limit: 500)) == 7
-  expect arrange.usual_pack_cost(game_of("a: p=300; b: q=400", pack_limit: 50)) == 5
-}
-
 test "files that change together stay together" {
   var game = game_of("a: p=20 q=20 r=20 s=20")
   for path in ["p", "r"] { add_edits(edit game, path, [1, 3, 5]) }

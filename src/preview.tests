@@ -1,5 +1,5 @@
 import time
-import ./arrange { Policy }
+import ./policy { Policy }
 import ./samples { add_edits, date, game_of, release_of, today }
 
 fn preview_of(game: Game, on: time.Date = today(), hidden_folders: [Text] = []) -> Text {

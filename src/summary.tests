@@ -1,4 +1,4 @@
-import ./arrange { Policy }
+import ./policy { Policy }
 import ./samples { game_of, release_of, today }
 
 test "each pack is listed in order, with its status and its size after the moves" {
