@@ -144,6 +144,18 @@ test "an unchanged pack isn't charged for a new one, if its busy asset joins a c
   expect plan_for(game, 1500).packs == packs_of("a: atlas=1000; b: prices=10 rules=10")
 }
 
+test "a busy permanent asset only counts on a repair's new pack if some pack has changed" {
+  shipped = "a: atlas=1000 prices=10; winter: rules=10"
+  var game = release_of(shipped, "{shipped}; spring: spring/egg=1")
+  for path in ["prices", "rules"] { add_edits(edit game, path, [1, 2]) }
+  expect plan_for(game, 1500).packs
+    == packs_of("a: atlas=1000; permanent.1: prices=10 rules=10; spring: spring/egg=1")
+
+  game.shipped = if each(true, false) { game.packs } else { none }
+  expect plan_for(game, 1500).packs
+    == packs_of("a: atlas=1000 prices=10; permanent.1: rules=10; spring: spring/egg=1")
+}
+
 test "a pack is spared into the room that a small asset leaves when it joins its season's pack" {
   winters = "winter: winter/p=990 winter/x=10; winter.2: winter/q=990 winter/y=10"
   game = release_of(
