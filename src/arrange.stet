@@ -8,32 +8,14 @@ import ./choices { Choice, fits_limit_and_season }
 import ./forecast { Forecast }
 import ./game { Game, Packs, permanent_prefix, total_size }
 import ./groups { Group }
-import ./guests
 import ./layout { Layout }
 import ./policy { Policy }
 import ./rules
 import ./selection { Candidate }
 
 pub fn arrange(game: Game, forecast: Forecast, policy: Policy) -> Packs {
-  (limit, pack_cost) = (game.pack_limit, policy.pack_cost)
-  choices = first_choices(game, forecast, policy)
-  parts = choices.flat_map(choice => choice.outcome().parts)
-  var layout = Layout { choices, groups: parts, limit, policy }
-  is_release = layout.choices.any(choice => choice.has_changed)
-  if not is_release {
-    // A rebuild that doesn't pay by itself may do so once its guests can join these groups.
-    for edit choice in layout.choices {
-      if not choice.is_final {
-        rebuild_if_it_pays(edit layout.groups, edit choice, limit, policy)
-      }
-    }
-  }
-
-  // Combining the groups can make room in a host, and so make another switch pay.
-  loop {
-    layout.groups = combine(take layout.groups, limit, pack_cost)
-    if not (is_release and layout.improve()) { break }
-  }
+  var layout = Layout(first_choices(game, forecast, policy), game.pack_limit, policy)
+  layout.improve()
 
   var packs = game.packs.filter((_, files) => files.is_empty())
   for choice in layout.choices {
@@ -88,50 +70,6 @@ fn candidate_for(choice: Choice, pack_cost: Size) -> Candidate? {
     gain: try gains.map(((_, gain)) => gain).max(),
     is_costly_to_spare: gains.any(((action, gain)) => action == :leave and gain >= 0),
   }
-}
-
-// Merges groups and settles their guests in turn, since what guests leave behind may no longer be
-// worth a pack.
-fn combine(take regrouped: List<Group>, limit: Size, pack_cost: Size) -> List<Group> {
-  loop {
-    regrouped = groups.merge(regrouped, limit, pack_cost)
-    merged_cost = groups.total_cost(regrouped, pack_cost)
-    guests.settle(edit regrouped, limit, pack_cost)
-    if groups.total_cost(regrouped, pack_cost) == merged_cost { return regrouped }
-  }
-}
-
-// Rebuilds an unchanged pack for its guests, if that's within the budget, and gains something once
-// they have settled among all the groups.
-fn rebuild_if_it_pays(
-  edit regrouped: List<Group>,
-  edit choice: Choice,
-  limit: Size,
-  policy: Policy,
-) {
-  current = choice.outcome().unchanged else return
-  at = choice.find(:rebuild) else panic("any pack can be rebuilt")
-  parts = choice.outcomes[at].parts
-  if parts.all(part => part.guests.is_empty()) { return }
-
-  download = regrouped.sum(group => group.size()) + current.size()
-  if policy.budget is some(most) and download > most { return }
-
-  // One that pays by itself has already had its turn.
-  worth = current.cost() - current.size()
-  if groups.total_cost(parts, policy.pack_cost) < worth { return }
-  if parts.sum(part => part.load_without_guests().cost()) >= worth { return }
-
-  first = regrouped.size
-  var trial = regrouped.map(host => host.as_host())
-  trial.extend(parts)
-  guests.settle(edit trial, limit, policy.pack_cost, first)
-  cost = groups.total_cost(trial, policy.pack_cost) - groups.total_cost(regrouped, policy.pack_cost)
-  if cost >= worth { return }
-
-  regrouped.extend(parts)
-  guests.settle(edit regrouped, limit, policy.pack_cost, first)
-  choice.chosen = at
 }
 
 // Keeps one copy of each needed asset. A shipped copy is best, if its pack stays unchanged or could

@@ -59,6 +59,7 @@ pub fn Group.origins(self) -> Set<Text> {
 }
 
 pub fn Group.has_files_of(self, packs: [Text]) -> Bool {
+  if packs.is_empty() { return false }  // This saves most trials a look at every guest.
   @batches.any(batch => packs.has(batch.origin)) or @guests.any(guest => packs.has(guest.origin))
 }
 
@@ -98,7 +99,7 @@ fn Group.difference_except(self, packs: [Text]) -> Difference? {
 
 // Returns what matters of it as a host, once these packs' files have left. So a trial needn't copy
 // every file in the game.
-pub fn Group.as_host(self, packs: [Text] = []) -> Group {
+pub fn Group.as_host(self, packs: [Text]) -> Group {
   Group {
     season: @season,
     name: @name,
