@@ -1,4 +1,4 @@
-// Sorts files into groups, each of which becomes a pack.
+// A group is the files that will become one pack.
 import ./forecast { Load }
 import ./game { Contents }
 import ./hosting { Difference }
@@ -146,125 +146,4 @@ pub fn Group.absorb(edit self, take other: Group) {
 pub fn total_cost(groups: [Group], pack_cost: Size) -> i128 {
   i128(groups.sum(group => group.load.cost()))
     + i128(pack_cost) * groups.count(group => group.name is none)
-}
-
-// Gathers items of one season, each into the first group that has room. Items come in order of
-// their paths, so folders mostly stay together.
-pub fn fill(take items: List<Group>, limit: Size) -> List<Group> {
-  var groups = List<Group>()
-  for item in take items {
-    room_needed = item.size()
-    match groups.find_where(group => group.size() <= limit - room_needed) {
-      some(at) => groups[at].absorb(item)
-      none => groups.push(item)
-    }
-  }
-
-  groups
-}
-
-// Divides items in two, and then each half again, for as long as a cut saves more than `pack_cost`.
-pub fn separate(items: [Group], pack_cost: Size) -> List<List<Group>> {
-  var parts = List<List<Group>>()
-  var waiting: List<List<Size>> = [List.filled_by(items.size, at => Size(at))]
-  while waiting.pop() is some(members) {
-    if best_cut(items, members) is some(cut) and cut.saving > pack_cost {
-      waiting.push(cut.order[cut.at..].sorted())
-      waiting.push(cut.order[..cut.at].sorted())
-    } else {
-      parts.push(members.map(at => items[at]))
-    }
-  }
-
-  parts
-}
-
-// A division of items into those before `at` in this order, and the rest.
-data Cut { order: List<Size>, at: Size, saving: Int }
-
-// Tries each cut of three orders. By path finds folders that change together, by number of changes
-// parts busy files from stable ones, and by last change finds expiring files and one-off batches.
-fn best_cut(items: [Group], members: [Size]) -> Cut? {
-  orders: List<List<Size>> = [
-    copy members,
-    members.sorted_by(at => (items[at].load.known_days.count(), items[at].load.known_days.key())),
-    members.sorted_by(
-      at => (items[at].load.known_days.last() else 0, items[at].load.known_days.key())
-    ),
-  ]
-
-  var best: Cut? = none
-  for order in take orders {
-    heads = running_costs(items, order)
-    tails = running_costs(items, order.reversed()).reversed()
-    costs = List.filled_by(order.size, at => heads[at] + tails[at])
-    at = try costs.find_min_by(cost => cost)
-    saving = costs[0] - costs[at]
-    if saving > (best?.saving else 0) { best = Cut { order, at, saving } }
-  }
-
-  best
-}
-
-// Returns the cost of a pack of the first n items, for each n from 0 to all of them.
-fn running_costs(items: [Group], order: [Size]) -> List<Int> {
-  var load = Load.empty(), costs: List<Int> = [0]
-  for at in order {
-    load.add(items[at].load)
-    costs.push(load.known_cost())
-  }
-
-  costs
-}
-
-// Adds each group that would be a new pack to the group where it costs least, if that's no more
-// than `pack_cost`. Groups that keep a name are never joined, which would only move stable files.
-pub fn merge(take groups: List<Group>, limit: Size, pack_cost: Size) -> List<Group> {
-  var merged = List<Group>()
-  merge_into(edit merged, groups, limit, pack_cost)
-  merged
-}
-
-pub fn merge_into(
-  edit merged: List<Group>,
-  take groups: List<Group>,
-  limit: Size,
-  pack_cost: Size,
-) {
-  var unnamed = List<Group>()
-  for group in take groups {
-    if group.name is none { unnamed.push(group) } else { merged.push(group) }
-  }
-
-  unnamed.sort_by(group => -group.size())
-  for group in take unnamed {
-    if cheapest_host(merged, group, limit) is some((cost, at)) and cost <= pack_cost {
-      merged[at].absorb(group)
-    } else {
-      merged.push(group)
-    }
-  }
-}
-
-// Returns what it costs to add `group` to one of its season that has room and may take it, and that
-// one's position.
-pub fn cheapest_host(hosts: [Group], group: Group, limit: Size) -> (Int, Size)? {
-  most = limit - group.size()
-  var best: (Int, Size)? = none
-  for at, host in hosts {
-    if host.season != group.season or host.size() > most { continue }
-    cost = cost_of_joining(host.load, group.load)
-    if best is some((least, _)) and least <= cost { continue }
-    if not host.may_take(group) { continue }
-    if cost == 0 { return (cost, at) }
-    best = (cost, at)
-  }
-
-  best
-}
-
-pub fn cost_of_joining(first: Load, second: Load) -> Int {
-  var joined = copy first
-  joined.add(second)
-  joined.cost() - first.cost() - second.cost()
 }

@@ -2,7 +2,8 @@
 // permanent pack. They're first arranged as permanent assets, and only go home to a pack of their
 // season where that pays.
 import ./forecast { Load }
-import ./groups { Group, cheapest_host, cost_of_joining }
+import ./groups { Group }
+import ./merging { cheapest_host, cost_of_joining }
 
 // Returns the seasons whose guests would save more than `pack_cost` in one pack of their own.
 pub fn seasons_worth_a_pack(parts: [Group], pack_cost: Size) -> Set<Text> {

@@ -3,6 +3,7 @@
 import ./choices { Choice }
 import ./groups { Group }
 import ./guests
+import ./merging
 import ./policy { Policy }
 
 // The groups hold just the parts of the chosen outcomes.
@@ -48,7 +49,7 @@ pub fn Layout.improve(edit self) {
 fn Layout.combine(edit self) {
   pack_cost = @policy.pack_cost
   loop {
-    @groups = groups.merge(replace(edit @groups, []), @limit, pack_cost)
+    @groups = merging.merge(replace(edit @groups, []), @limit, pack_cost)
     merged_cost = groups.total_cost(@groups, pack_cost)
     guests.settle(edit @groups, @limit, pack_cost)
     if groups.total_cost(@groups, pack_cost) == merged_cost { return }
@@ -122,7 +123,7 @@ fn Layout.spare_together(edit self, choices: [Size]) -> Bool {
   }
 
   var has_switched = false
-  for shared in groups.merge(parts, @limit, @policy.pack_cost) {
+  for shared in merging.merge(parts, @limit, @policy.pack_cost) {
     team = shared.origins().map(pack => switches[pack])
     if team.size > 1 and @switch_if_better(team, :any_part) { has_switched = true }
   }
@@ -238,6 +239,6 @@ fn place(
   guests.settle(edit hosts, limit, pack_cost, first)
   if joiners is :any_part {
     settled = hosts.split_off(first)
-    groups.merge_into(edit hosts, settled, limit, pack_cost)
+    merging.merge_into(edit hosts, settled, limit, pack_cost)
   }
 }

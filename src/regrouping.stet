@@ -1,4 +1,5 @@
 // Divides the files of one pack into groups.
+import ./cutting { divide }
 import ./forecast { Forecast }
 import ./game { Files, Game }
 import ./groups { Batch, Group, Guest }
@@ -93,15 +94,6 @@ pub fn regroup(
   }
 
   guests.settle(edit parts, limit, pack_cost)
-  parts
-}
-
-fn divide(items: [Group], limit: Size, pack_cost: Size) -> List<Group> {
-  var parts = List<Group>()
-  for _, of_season in items.group_by(item => item.season) {
-    for alike in groups.separate(of_season, pack_cost) { parts.append(groups.fill(alike, limit)) }
-  }
-
   parts
 }
 
