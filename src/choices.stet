@@ -2,7 +2,6 @@
 import ./forecast { Forecast, Load }
 import ./game { Files, Game, total_size }
 import ./groups { Batch, Group }
-import ./hosting { Difference }
 import ./regrouping { regroup }
 import ./rules
 
@@ -29,7 +28,7 @@ pub fn Outcome.cost(self, pack_cost: Size) -> i128 {
 
 // No hosts for its parts can bring its cost below this.
 pub fn Outcome.least_cost(self) -> Int {
-  @fixed_cost() + @parts.sum(part => part.load_without_guests().cost())
+  @fixed_cost() + @parts.sum(part => part.load_without(:all_guests).cost())
 }
 
 // Returns the outcomes that keep the rules, in the order of their actions. `files` are the pack's
@@ -46,7 +45,8 @@ fn outcomes_for(
     load = forecast.pack_load(game, name, files)
     if rules.is_downloaded(game.installed(), name, files) {
       batch = Batch { origin: name, files: files.map((path, contents) => (path, contents)), load }
-      whole = Group { ..Group.of_batch(batch, game.season_of(name)), name }
+      var whole = Group.of_batch(batch, game.season_of(name))
+      whole.name = name
       outcomes.push(Outcome { action: :leave, parts: [whole] })
     } else {
       outcomes.push(Outcome { action: :leave, unchanged: load })
@@ -66,7 +66,7 @@ fn outcomes_for(
   if game.installed().get(name) is some(installed)
       and has_all(game.packs[name], installed)
       and edit parts.first_where(part => part.name is not none) is some(named) {
-    named.difference = Difference(name, installed).plus(named)
+    named.compare_with(installed)
   }
 
   outcomes.push(Outcome { action: :rebuild, parts })

@@ -1,9 +1,17 @@
-// A group is the files that will become one pack.
+// The groups that the search arranges, and their bookkeeping. The search uses these words:
+//
+// - A *group* is the files that will become one downloaded pack. It keeps a current pack's name, or
+//   else becomes a new pack. The groups that one pack is divided into are its *parts*.
+// - A *host* is a group that takes in files from another group.
+// - A *lodger* is a file that has joined a group that keeps another pack's name. The rule about
+//   hosts is that lodgers are never all that a pack differs by from the one that players have.
+// - A *guest* is a movable asset that only one season needs, from a permanent pack where all such
+//   assets of that season come to less than the pack cost. It may be in a permanent pack, or *at
+//   home* in one of its season's. It's a guest wherever it goes, so it can be a lodger too.
 import ./forecast { Load }
-import ./game { Contents }
+import ./game { Contents, Files }
 import ./hosting { Difference }
 
-// A seasonal asset that may be in either a permanent pack or one of its season's.
 pub data Guest {
   origin: Text,  // its current pack
   file: (Text, Contents),
@@ -19,14 +27,32 @@ fn Guest.load_in(self, pack_season: Text?) -> read Load {
 // Files that come from one current pack, none of which is a guest.
 pub data Batch { origin: Text, files: List<(Text, Contents)>, load: Load }
 
-pub data Group {
-  season: Text?,
-  name: Text? = none,  // the current pack whose name this group keeps
-  batches: List<Batch> = [],
-  guests: List<Guest> = [],
-  load: Load = Load.empty(),
+// Some of a group's files.
+pub type Portion = from_packs([Text]) | guests_of(season: Str) | all_guests
+
+fn Portion.has_batch(self, batch: Batch) -> Bool {
+  self is :from_packs(packs) and packs.has(batch.origin)
+}
+
+fn Portion.has_guest(self, guest: Guest) -> Bool {
+  match self {
+    :from_packs(packs) => packs.has(guest.origin)
+    :guests_of(season) => guest.season == season
+    :all_guests => true
+  }
+}
+
+// Files only come and go by `absorb` and `remove`, which keep the load and the difference in step.
+pub type Group {
+  pub readonly season: Text?,
+  pub name: Text? = none,  // the current pack whose name this group keeps
+  pub readonly batches: List<Batch> = [],
+  pub readonly guests: List<Guest> = [],
+  pub readonly load: Load = Load.empty(),
   difference: Difference? = none,  // if it's a rebuilt pack that could end up as players have it
 }
+
+pub fn Group.empty(season: Text?, name: Str) -> Group { Group { season, name } }
 
 pub fn Group.of_batch(take batch: Batch, season: Text?) -> Group {
   Group { season, load: batch.load, batches: [batch] }
@@ -47,81 +73,97 @@ pub fn Group.files(self) -> List<(Text, Contents)> {
 
 pub fn Group.is_empty(self) -> Bool { @batches.is_empty() and @guests.is_empty() }
 
-pub fn Group.load_without_guests(self) -> Load {
-  var load = Load.empty()
-  for batch in @batches { load.add(batch.load) }
-  load
-}
-
 // Returns the current packs that its files come from.
 pub fn Group.origins(self) -> Set<Text> {
   Set.of(@batches.map(batch => batch.origin) + @guests.map(guest => guest.origin))
 }
 
-pub fn Group.has_files_of(self, packs: [Text]) -> Bool {
-  if packs.is_empty() { return false }  // This saves most trials a look at every guest.
-  @batches.any(batch => packs.has(batch.origin)) or @guests.any(guest => packs.has(guest.origin))
+pub fn Group.has_any(self, portion: Portion) -> Bool {
+  if portion is :from_packs([]) { return false }  // This saves many trials a look at every guest.
+  @batches.any(batch => portion.has_batch(batch)) or @guests.any(guest => portion.has_guest(guest))
+}
+
+pub fn Group.has_only(self, portion: Portion) -> Bool {
+  @batches.all(batch => portion.has_batch(batch)) and @guests.all(guest => portion.has_guest(guest))
 }
 
 pub fn Group.is_one_of(self, packs: [Text]) -> Bool { @name is some(name) and packs.has(name) }
 
 // Returns whether it would still be there without these packs and their files.
 pub fn Group.outlasts(self, packs: [Text]) -> Bool {
-  not @is_one_of(packs)
-    and (@batches.any(batch => not packs.has(batch.origin))
-      or @guests.any(guest => not packs.has(guest.origin)))
+  not @is_one_of(packs) and not @has_only(:from_packs(packs))
 }
 
-pub fn Group.load_except(self, packs: [Text]) -> Load {
-  if not @has_files_of(packs) { return @load }
+// A load can't be subtracted, since files share their days, so the rest is added up again.
+pub fn Group.load_without(self, portion: Portion) -> Load {
+  if not @has_any(portion) { return @load }
 
   var load = Load.empty()
   for batch in @batches {
-    if not packs.has(batch.origin) { load.add(batch.load) }
+    if not portion.has_batch(batch) { load.add(batch.load) }
   }
 
   for guest in @guests {
-    if not packs.has(guest.origin) { load.add(guest.load_in(@season)) }
+    if not portion.has_guest(guest) { load.add(guest.load_in(@season)) }
   }
 
   load
 }
 
-fn Group.difference_except(self, packs: [Text]) -> Difference? {
-  if not @has_files_of(packs) { return @difference }
+fn Group.difference_without(self, portion: Portion) -> Difference? {
+  difference = try @difference
+  if not @has_any(portion) { return difference }
 
-  @difference?.minus(Group {
+  difference.minus(Group {
     season: @season,
-    batches: @batches.filter(batch => packs.has(batch.origin)),
-    guests: @guests.filter(guest => packs.has(guest.origin)),
+    batches: @batches.filter(batch => portion.has_batch(batch)),
+    guests: @guests.filter(guest => portion.has_guest(guest)),
   })
 }
 
-// Returns what matters of it as a host, once these packs' files have left. So a trial needn't copy
-// every file in the game.
-pub fn Group.as_host(self, packs: [Text]) -> Group {
+// Returns what matters of it as a host, once these files have left. So a trial needn't copy every
+// file in the game.
+pub fn Group.as_host(self, leaving: Portion) -> Group {
   Group {
     season: @season,
     name: @name,
-    load: @load_except(packs),
-    difference: @difference_except(packs),
+    load: @load_without(leaving),
+    difference: @difference_without(leaving),
   }
 }
 
+// Returns the rest of its files, as a group that would be a new pack.
+pub fn Group.unnamed_without(self, portion: Portion) -> Group {
+  var rest = Group { ..self, name: none, difference: none }
+  rest.remove(portion)
+  rest
+}
+
+// Puts it under the rule about hosts. `installed` is the pack of its name that players have.
+pub fn Group.compare_with(edit self, installed: Files) {
+  name = @name else panic("only a group that keeps a name can be as players have it")
+  @difference = Difference(name, installed).plus(self)
+}
+
+// The rule about hosts can be broken by taking in lodgers, or the pack's own files back. A group
+// with no difference to track is downloaded whatever it holds, so it can't break the rule.
 pub fn Group.may_take(self, arriving: Group) -> Bool {
-  @difference?.plus(arriving).is_only_lodgers() != true
+  difference = @difference else return true
+  not difference.plus(arriving).is_only_lodgers()
 }
 
+// It can also be broken by giving up the last added asset, while lodgers stay.
 pub fn Group.may_give_up(self, leaving: Group) -> Bool {
-  @difference?.minus(leaving).is_only_lodgers() != true
+  difference = @difference else return true
+  not difference.minus(leaving).is_only_lodgers()
 }
 
-pub fn Group.remove_files_of(edit self, packs: [Text]) {
-  if not @has_files_of(packs) { return }
-  @load = @load_except(packs)
-  @difference = @difference_except(packs)
-  @batches.retain(batch => not packs.has(batch.origin))
-  @guests.retain(guest => not packs.has(guest.origin))
+pub fn Group.remove(edit self, portion: Portion) {
+  if not @has_any(portion) { return }
+  @load = @load_without(portion)
+  @difference = @difference_without(portion)
+  @batches.retain(batch => not portion.has_batch(batch))
+  @guests.retain(guest => not portion.has_guest(guest))
 }
 
 pub fn Group.absorb(edit self, take other: Group) {

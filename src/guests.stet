@@ -1,8 +1,6 @@
-// Decides where guests go. They're a season's assets that come to less than the pack cost in a
-// permanent pack. They're first arranged as permanent assets, and only go home to a pack of their
-// season where that pays.
-import ./forecast { Load }
-import ./groups { Group }
+// Decides where guests go, which groups.stet defines. They're first arranged as permanent assets,
+// and only go home to a pack of their season where that pays.
+import ./groups { Group, Portion }
 import ./merging { cheapest_host, cost_of_joining }
 
 // Returns the seasons whose guests would save more than `pack_cost` in one pack of their own.
@@ -83,9 +81,7 @@ fn send_home(edit groups: List<Group>, at: Size, limit: Size, pack_cost: Size) -
       else => continue
     }
 
-    groups[at].load = load_without(groups[at], season)
-    groups[at].difference = groups[at].difference?.minus(leaving)
-    groups[at].guests.retain(guest => guest.season != season)
+    groups[at].remove(:guests_of(season))
     has_moved = true
   }
 
@@ -97,9 +93,10 @@ fn send_home(edit groups: List<Group>, at: Size, limit: Size, pack_cost: Size) -
 // only there for them is no place to keep them, so then it's what they would add to another.
 fn cost_of_keeping(groups: [Group], at: Size, season: Str) -> Int {
   group = groups[at]
-  if group.guests.all(guest => guest.season != season) { return 0 }
-  if not (is_optional(group) and group.guests.all(guest => guest.season == season)) {
-    return group.load.cost() - load_without(group, season).cost()
+  kept = Portion.guests_of(season)
+  if not group.has_any(kept) { return 0 }
+  if group.name is not none or not group.has_only(kept) {
+    return group.load.cost() - group.load_without(kept).cost()
   }
 
   // A pack that may not take them only counts if there's no other to compare with.
@@ -110,15 +107,6 @@ fn cost_of_keeping(groups: [Group], at: Size, season: Str) -> Int {
       other => (not groups[other].may_take(group), cost_of_joining(groups[other].load, group.load))
     )
   group.load.cost() + (joining.min()?.1 else 0)
-}
-
-fn load_without(group: Group, season: Str) -> Load {
-  var load = group.load_without_guests()
-  for guest in group.guests {
-    if guest.season != season { load.add(guest.if_permanent) }
-  }
-
-  load
 }
 
 fn guest_seasons(group: Group) -> List<Text> {

@@ -151,7 +151,10 @@ fn Layout.switch_if_better(edit self, switches: [Switch], joiners: Joiners) -> B
   // This is the most that the groups' cost may rise by.
   wins_ties = switches is [only] and only.outcome < @choices[only.choice].chosen
   allowance = -extra_cost - if wins_ties { 0 } else { 1 }
-  if i128(least_later) - @cost_of_holding(packs) > allowance { return false }
+
+  // Taking the old parts out has to make up any shortfall, or there's no need for a trial.
+  shortfall = i128(least_later) - allowance
+  if shortfall > 0 and shortfall > @cost_of_holding(packs) { return false }
 
   var arrivals = @lodgers_of(packs) else return false
   for switch in switches {
@@ -173,7 +176,7 @@ fn Layout.can_afford(self, extra_download: Int) -> Bool {
 // Takes these packs and their files out of the groups, and places the arrivals.
 fn Layout.exchange(edit self, packs: [Text], arrivals: [Group], joiners: Joiners) {
   @groups.retain(group => group.outlasts(packs))
-  for edit group in @groups { group.remove_files_of(packs) }
+  for edit group in @groups { group.remove(:from_packs(packs)) }
   place(edit @groups, arrivals, joiners, @limit, @policy.pack_cost)
 }
 
@@ -182,7 +185,7 @@ fn Layout.cost_of_exchange(self, packs: [Text], arrivals: [Group], joiners: Join
   pack_cost = @policy.pack_cost
   var trial = @groups.filter_map(host => {
     if not host.outlasts(packs) { return none }
-    host.as_host(packs)
+    host.as_host(:from_packs(packs))
   })
 
   place(edit trial, arrivals, joiners, @limit, pack_cost)
@@ -193,8 +196,8 @@ fn Layout.cost_of_exchange(self, packs: [Text], arrivals: [Group], joiners: Join
 fn Layout.cost_of_holding(self, packs: [Text]) -> i128 {
   var cost: i128 = 0
   for group in @groups {
-    if not group.has_files_of(packs) { continue }
-    cost += group.load.cost() - group.load_except(packs).cost()
+    if not group.has_any(:from_packs(packs)) { continue }
+    cost += group.load.cost() - group.load_without(:from_packs(packs)).cost()
     if group.name is none and not group.outlasts(packs) { cost += @policy.pack_cost }
   }
 
@@ -207,8 +210,7 @@ fn Layout.lodgers_of(self, packs: [Text]) -> List<Group>? {
   var found = List<Group>()
   for group in @groups {
     if not group.is_one_of(packs) { continue }
-    var lodgers = Group { ..group, name: none, difference: none }
-    lodgers.remove_files_of(packs)
+    lodgers = group.unnamed_without(:from_packs(packs))
     if lodgers.is_empty() { continue }
     origins = lodgers.origins()
     if @choices.any(choice => {

@@ -37,7 +37,7 @@ fn items_of(
   files: Files,
 ) -> List<Group> {
   small = small_seasons(game, pack_cost, name, files)
-  var fixed = Group { season: game.season_of(name), name }
+  var fixed = Group.empty(game.season_of(name), name)
   var movable = List<Group>()
   for path in files.keys().sorted() {
     may_move = game.may_move(path)
