@@ -85,7 +85,7 @@ fn has_all(files: Files, wanted: Files) -> Bool {
 }
 
 pub fn fits_limit_and_season(game: Game, name: Str, files: Files) -> Bool {
-  total_size(files) <= game.pack_limit and rules.is_in_season(game, name, files)
+  total_size(files) <= game.pack_limit and rules.check_suits_its_season(game, name, files)
 }
 
 // A current pack's outcomes, and the one that's chosen so far.

@@ -131,7 +131,7 @@ pub fn refuse_name_clashes(game: Game) {
   }
 }
 
-pub fn has_safe_names(game: Game, packs: Packs) -> Bool {
+pub fn check_has_no_name_clash(game: Game, packs: Packs) -> Bool {
   claim result == has_no_name_clash(game, packs)
 
   find_name_clash(packs, packs) is none

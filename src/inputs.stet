@@ -117,8 +117,8 @@ pub fn assemble(
     game.history.get_or_insert(change.asset, []).push(change.date)
   }
 
-  check_seasons(game)
-  check_assets(game)
+  refuse_wrong_seasons(game)
+  refuse_wrong_assets(game)
   game
 }
 
@@ -212,7 +212,7 @@ spec fn gained_season(
   }
 }
 
-fn check_seasons(game: Game) {
+fn refuse_wrong_seasons(game: Game) {
   var names = Set<Text>()
   for season in game.seasons {
     if not names.add(season.name.lower_ascii()) {
@@ -231,7 +231,7 @@ fn check_seasons(game: Game) {
   }
 }
 
-fn check_assets(game: Game) {
+fn refuse_wrong_assets(game: Game) {
   var first_copies = Map<Text, (Text, Contents)>()
   for pack, files in game.packs {
     for path, contents in files {

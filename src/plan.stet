@@ -32,7 +32,7 @@ pub type Plan {
   claim @download == rules.exact_download(@game.shipped else @game.packs, @packs)
   claim @download_if_unchanged
     == if @game.shipped is some(shipped) { rules.exact_download(shipped, @game.packs) } else { 0 }
-  claim if rules.follows_rules(@game, @game.packs) and not @is_over_budget_if_unchanged {
+  claim if rules.has_no_faults(@game, @game.packs) and not @is_over_budget_if_unchanged {
     @packs == @game.packs or @download + @later < @download_if_unchanged + @later_if_unchanged
   }
 
@@ -57,14 +57,14 @@ pub fn propose(take game: Game, today: Date, span: Span, policy: Policy) -> Plan
   forecast = Forecast(game, today, span)
   packs = arrange.arrange(game, forecast, policy)
   is_sound = rules.find_faults(game, packs).is_empty()
-    and clashes.has_safe_names(game, packs)
-    and rules.has_all_files(game.packs, packs)
-    and rules.has_all_files(packs, game.packs)
-    and rules.has_unlisted_in_place(game, game.packs, packs)
-    and rules.has_unlisted_in_place(game, packs, game.packs)
-    and rules.has_pins_in_place(game, game.packs, packs)
-    and rules.has_pins_in_place(game, packs, game.packs)
-    and not rules.has_needless_host(game, packs)
+    and clashes.check_has_no_name_clash(game, packs)
+    and rules.check_keeps_files(game.packs, packs)
+    and rules.check_keeps_files(packs, game.packs)
+    and rules.check_keeps_unlisted_in_place(game, game.packs, packs)
+    and rules.check_keeps_unlisted_in_place(game, packs, game.packs)
+    and rules.check_keeps_pins_in_place(game, game.packs, packs)
+    and rules.check_keeps_pins_in_place(game, packs, game.packs)
+    and rules.check_has_no_needless_host(game, packs)
   if not is_sound {
     panic("the search proposed an arrangement that breaks the rules")
   }
@@ -138,7 +138,7 @@ fn refuse_impossible_pins(game: Game) {
         fail Refusal("{path} is pinned, but is in both {home} and {name}: remove one")
       }
 
-      if not rules.is_in_season(game, name, Map.of_pairs([(path, contents)])) {
+      if not rules.check_suits_its_season(game, name, Map.of_pairs([(path, contents)])) {
         fail Refusal(
           "{path} is pinned in the seasonal pack {name}, but is needed at other times: move it or unpin it"
         )

@@ -1,5 +1,7 @@
-// The rules for an arrangement, and its download. Each is stated as a spec function, and the code
-// that the program runs is proved to agree with it.
+// The rules for an arrangement, and its download. Each is stated as a spec function, and separate
+// code, which the program runs, is proved to agree with it. That code is named by one pattern:
+// `check_RULE` returns whether the spec function RULE holds, `find_…` returns what breaks a rule,
+// and `refuse_…` fails with a message for the studio.
 import ./game { Contents, Files, Game, Level, Packs, belongs_to, total_size }
 
 pub spec fn has_each_asset_once(game: Game, packs: Packs) -> Bool {
@@ -27,11 +29,12 @@ spec fn suits_its_season(game: Game, pack: Str, files: Files) -> Bool {
   }
 }
 
-pub spec fn follows_rules(game: Game, packs: Packs) -> Bool {
+pub spec fn has_no_faults(game: Game, packs: Packs) -> Bool {
   has_each_asset_once(game, packs) and fits_limit(game, packs) and respects_seasons(game, packs)
 }
 
-// The ways in which an arrangement breaks the rules.
+// The ways in which an arrangement breaks those three rules. In the current packs, they call for
+// repairs.
 pub data Faults {
   not_once: List<Text>,       // needed assets that are in no pack, or in several
   oversized: List<Text>,      // packs
@@ -43,12 +46,12 @@ pub fn Faults.is_empty(self) -> Bool {
 }
 
 pub fn find_faults(game: Game, packs: Packs) -> Faults {
-  claim result.is_empty() == follows_rules(game, packs)
+  claim result.is_empty() == has_no_faults(game, packs)
 
   Faults {
-    not_once: assets_not_once(game, packs),
-    oversized: oversized_packs(game, packs),
-    out_of_season: packs_out_of_season(game, packs),
+    not_once: find_assets_not_once(game, packs),
+    oversized: find_oversized_packs(game, packs),
+    out_of_season: find_packs_out_of_season(game, packs),
   }
 }
 
@@ -79,26 +82,30 @@ fn add_copies(edit copies: Map<Text, Int>, files: Files) {
   for path, _ in files { copies.get_or_insert(path, 0) += 1 }
 }
 
-fn assets_not_once(game: Game, packs: Packs) -> List<Text> {
+fn find_assets_not_once(game: Game, packs: Packs) -> List<Text> {
   claim result.is_empty() == has_each_asset_once(game, packs)
 
   copies = count_copies(packs)
   game.needs.keys().filter(path => copies.get(path) != 1)
 }
 
-fn oversized_packs(game: Game, packs: Packs) -> List<Text> {
+fn find_oversized_packs(game: Game, packs: Packs) -> List<Text> {
   claim result.is_empty() == fits_limit(game, packs)
 
   packs.filter_map((name, files) => if total_size(files) > game.pack_limit { name } else { none })
 }
 
-fn packs_out_of_season(game: Game, packs: Packs) -> List<Text> {
+fn find_packs_out_of_season(game: Game, packs: Packs) -> List<Text> {
   claim result.is_empty() == respects_seasons(game, packs)
 
-  packs.filter_map((name, files) => if is_in_season(game, name, files) { none } else { name })
+  packs.filter_map((name, files) => if check_suits_its_season(game, name, files) {
+    none
+  } else {
+    name
+  })
 }
 
-pub fn is_in_season(game: Game, pack: Str, files: Files) -> Bool {
+pub fn check_suits_its_season(game: Game, pack: Str, files: Files) -> Bool {
   claim result == suits_its_season(game, pack, files)
 
   game.seasons.all(season => not season.owns(pack) or are_only_for(game, files, season.name))
@@ -120,7 +127,7 @@ pub spec fn keeps_files(from: Packs, to: Packs) -> Bool {
   }
 }
 
-pub fn has_all_files(from: Packs, to: Packs) -> Bool {
+pub fn check_keeps_files(from: Packs, to: Packs) -> Bool {
   claim result == keeps_files(from, to)
 
   kept = all_files(to)
@@ -171,7 +178,7 @@ pub spec fn keeps_unlisted_in_place(game: Game, from: Packs, to: Packs) -> Bool 
   }
 }
 
-pub fn has_unlisted_in_place(game: Game, from: Packs, to: Packs) -> Bool {
+pub fn check_keeps_unlisted_in_place(game: Game, from: Packs, to: Packs) -> Bool {
   claim result == keeps_unlisted_in_place(game, from, to)
 
   from.all((name, files) => {
@@ -188,7 +195,7 @@ pub spec fn keeps_pins_in_place(game: Game, from: Packs, to: Packs) -> Bool {
   }
 }
 
-pub fn has_pins_in_place(game: Game, from: Packs, to: Packs) -> Bool {
+pub fn check_keeps_pins_in_place(game: Game, from: Packs, to: Packs) -> Bool {
   claim result == keeps_pins_in_place(game, from, to)
 
   from.all((name, files) => {
@@ -214,17 +221,17 @@ spec fn keeps_just(had: Files, current: Files, staged: Files) -> Bool {
   }
 }
 
-pub fn has_needless_host(game: Game, packs: Packs) -> Bool {
-  claim result == not has_no_needless_host(game, packs)
+pub fn check_has_no_needless_host(game: Game, packs: Packs) -> Bool {
+  claim result == has_no_needless_host(game, packs)
 
-  packs.any((name, files) => {
-    had = game.installed().get(name) else return false
-    current = game.packs.get(name) else return false
-    files != had and are_kept_files(had, current, files)
+  packs.all((name, files) => {
+    had = game.installed().get(name) else return true
+    current = game.packs.get(name) else return true
+    files == had or not check_keeps_just(had, current, files)
   })
 }
 
-fn are_kept_files(had: Files, current: Files, staged: Files) -> Bool {
+fn check_keeps_just(had: Files, current: Files, staged: Files) -> Bool {
   claim result == keeps_just(had, current, staged)
 
   current.filter((path, _) => staged.has(path)) == had

@@ -51,35 +51,39 @@ test "only new and changed packs are downloaded, each of them whole" {
 
 test "a lost or altered file is noticed" {
   before = packs_of("a: tree=1 rock=2")
-  expect has_all_files(before, packs_of("b: rock=2; c: tree=1"))
-  expect not has_all_files(before, packs_of("a: tree=1"))
-  expect not has_all_files(before, packs_of("a: tree=1 rock=3"))
+  expect check_keeps_files(before, packs_of("b: rock=2; c: tree=1"))
+  expect not check_keeps_files(before, packs_of("a: tree=1"))
+  expect not check_keeps_files(before, packs_of("a: tree=1 rock=3"))
 }
 
 test "a file that no level lists has to stay, even if another pack has the same one" {
   game = game_of("a: tree=1 spare/x=2; b: spare/x=2")
-  expect has_unlisted_in_place(game, game.packs, packs_of("a: spare/x=2; b: spare/x=2 tree=1"))
+  expect check_keeps_unlisted_in_place(
+    game,
+    game.packs,
+    packs_of("a: spare/x=2; b: spare/x=2 tree=1"),
+  )
   wrong = each(
     "a: tree=1; b: spare/x=2",
     "a: tree=1 spare/x=2",
     "a: tree=1 spare/x=2; c: spare/x=2",
     "a: tree=1 spare/x=2; b: spare/x=3",
   )
-  expect not has_unlisted_in_place(game, game.packs, packs_of(wrong))
+  expect not check_keeps_unlisted_in_place(game, game.packs, packs_of(wrong))
 }
 
 test "a pinned asset has to stay in the pack that had it" {
   game = samples.with_pins(game_of("a: boot=1 tree=2; b: sky=4"), "boot")
-  expect has_pins_in_place(game, game.packs, packs_of("a: boot=1 sky=4; c: tree=2"))
+  expect check_keeps_pins_in_place(game, game.packs, packs_of("a: boot=1 sky=4; c: tree=2"))
   wrong = each("a: tree=2; b: boot=1 sky=4", "b: sky=4; c: boot=1 tree=2", "a: boot=3 tree=2")
-  expect not has_pins_in_place(game, game.packs, packs_of(wrong))
+  expect not check_keeps_pins_in_place(game, game.packs, packs_of(wrong))
 }
 
 test "a pack is a needless host if it only differs from what players have by what it took in" {
   game = samples.release_of("a: p=1 q=2; b: r=3", "a: p=1 q=2; b: r=3 hat=4; new: x=5")
   needless = each("a: p=1 q=2 x=5; b: r=3 hat=4", "a: p=1 q=2; b: r=3 x=5; new: hat=4")
-  expect has_needless_host(game, packs_of(needless))
+  expect not check_has_no_needless_host(game, packs_of(needless))
 
   fair = each("a: p=1 q=2; b: r=3 hat=4 x=5", "a: p=1 x=5; b: r=3; new: q=2 hat=4")
-  expect not has_needless_host(game, packs_of(fair))
+  expect check_has_no_needless_host(game, packs_of(fair))
 }
