@@ -2,8 +2,9 @@
 import time { Date }
 import ./arrange
 import ./clashes
+import ./feasibility
 import ./forecast { Forecast, Span }
-import ./game { Game, Packs, Refusal, are_holders, belongs_to, total_size }
+import ./game { Game, Packs, Refusal, are_holders, belongs_to }
 import ./inputs { Need, SeasonEntry }
 import ./policy { Policy }
 import ./rules
@@ -50,24 +51,22 @@ pub fn propose(take game: Game, today: Date, span: Span, policy: Policy) -> Plan
         == result.forecast.later_downloads(result.game, result.game.packs)
   }
 
-  clashes.refuse_name_clashes(game)
-  clashes.refuse_clashes(game)
-  refuse_if_impossible(game)
-  refuse_impossible_pins(game)
+  feasibility.refuse_if_impossible(game)
   forecast = Forecast(game, today, span)
   packs = arrange.arrange(game, forecast, policy)
-  is_sound = rules.find_faults(game, packs).is_empty()
-    and clashes.check_has_no_name_clash(game, packs)
-    and rules.check_keeps_files(game.packs, packs)
-    and rules.check_keeps_files(packs, game.packs)
-    and rules.check_keeps_unlisted_in_place(game, game.packs, packs)
-    and rules.check_keeps_unlisted_in_place(game, packs, game.packs)
-    and rules.check_keeps_pins_in_place(game, game.packs, packs)
-    and rules.check_keeps_pins_in_place(game, packs, game.packs)
-    and rules.check_has_no_needless_host(game, packs)
-  if not is_sound {
+  if not rules.check_is_sound(game, packs) {
     panic("the search proposed an arrangement that breaks the rules")
   }
+
+  priced(game, packs, forecast, policy.budget)
+}
+
+// Adds up what an arrangement costs now and later. It has to be within the budget, and to pay for
+// itself unless it's a repair.
+fn priced(take game: Game, take packs: Packs, take forecast: Forecast, budget: Size?) -> Plan {
+  proved require clashes.has_no_clash(game, game.packs)
+  proved require clashes.has_no_name_clash(game, game.packs)
+  proved require rules.is_sound(game, packs)
 
   download = rules.download_size(game.installed(), packs)
   download_if_unchanged = if game.shipped is some(shipped) {
@@ -76,9 +75,9 @@ pub fn propose(take game: Game, today: Date, span: Span, policy: Policy) -> Plan
     0
   }
 
-  is_over_budget_if_unchanged = policy.budget is some(most) and download_if_unchanged > most
+  is_over_budget_if_unchanged = budget is some(most) and download_if_unchanged > most
   is_repair = is_over_budget_if_unchanged or not rules.find_faults(game, game.packs).is_empty()
-  if policy.budget is some(budget) and download > budget {
+  if budget is some(most) and download > most {
     if not is_repair {
       panic("the search spent more than the budget on optional moves")
     }
@@ -104,52 +103,6 @@ pub fn propose(take game: Game, today: Date, span: Span, policy: Policy) -> Plan
     forecast,
     later,
     later_if_unchanged,
-  }
-}
-
-fn refuse_if_impossible(game: Game) {
-  limit = game.pack_limit
-  for name, files in game.packs {
-    for path, contents in files {
-      if contents.size > limit {
-        fail Refusal(
-          "{name}/{path} is {contents.size.with_commas()} bytes, so no pack of {limit.with_commas()} can hold it"
-        )
-      }
-    }
-
-    if total_size(files.filter((path, _) => not game.needs.has(path))) > limit {
-      fail Refusal(
-        "pack {name} is over the limit with only the files that no level lists: list them, so that they can move"
-      )
-    }
-  }
-}
-
-// A repair can't move a pinned asset, and a pin can't excuse a broken rule.
-fn refuse_impossible_pins(game: Game) {
-  var homes = Map<Text, Text>()
-  for name, files in game.packs {
-    pinned = files.filter((path, _) => game.pins.has(path) and game.needs.has(path))
-    if pinned.is_empty() { continue }
-    for path, contents in pinned {
-      home = homes.get_or_insert(path, name)
-      if home != name {
-        fail Refusal("{path} is pinned, but is in both {home} and {name}: remove one")
-      }
-
-      if not rules.check_suits_its_season(game, name, Map.of_pairs([(path, contents)])) {
-        fail Refusal(
-          "{path} is pinned in the seasonal pack {name}, but is needed at other times: move it or unpin it"
-        )
-      }
-    }
-
-    if total_size(files.filter((path, _) => not game.may_move(path))) > game.pack_limit {
-      fail Refusal(
-        "pack {name} is over the limit with only the files that can't move: unpin some, such as {pinned.key_at(0)}"
-      )
-    }
   }
 }
 

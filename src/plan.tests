@@ -1,5 +1,5 @@
 import random
-import ./game { Contents, Files, Level, Period, Season }
+import ./game { Contents, Files, Level, Period, Season, total_size }
 import ./samples { add_edits, game_of, packs_of, today, with_pins }
 
 fn plan_for(game: Game, pack_cost: Size = 10, budget: Size? = none) -> Plan {

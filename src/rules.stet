@@ -2,7 +2,43 @@
 // code, which the program runs, is proved to agree with it. That code is named by one pattern:
 // `check_RULE` returns whether the spec function RULE holds, `find_…` returns what breaks a rule,
 // and `refuse_…` fails with a message for the studio.
+import ./clashes
 import ./game { Contents, Files, Game, Level, Packs, belongs_to, total_size }
+
+// All that's asked of the packs that the search proposes, apart from what they cost.
+pub spec fn is_sound(game: Game, packs: Packs) -> Bool {
+  has_no_faults(game, packs)
+    and clashes.has_no_name_clash(game, packs)
+    and carries_over(game, game.packs, packs)
+    and carries_over(game, packs, game.packs)
+    and has_no_needless_host(game, packs)
+}
+
+pub fn check_is_sound(game: Game, packs: Packs) -> Bool {
+  claim result == is_sound(game, packs)
+
+  find_faults(game, packs).is_empty()
+    and clashes.check_has_no_name_clash(game, packs)
+    and check_carries_over(game, game.packs, packs)
+    and check_carries_over(game, packs, game.packs)
+    and check_has_no_needless_host(game, packs)
+}
+
+// Every file of `from` is in `to`, and in the same pack if it may not move. One way round, nothing
+// is lost, and the other way, nothing is made up.
+spec fn carries_over(game: Game, from: Packs, to: Packs) -> Bool {
+  keeps_files(from, to)
+    and keeps_unlisted_in_place(game, from, to)
+    and keeps_pins_in_place(game, from, to)
+}
+
+fn check_carries_over(game: Game, from: Packs, to: Packs) -> Bool {
+  claim result == carries_over(game, from, to)
+
+  check_keeps_files(from, to)
+    and check_keeps_unlisted_in_place(game, from, to)
+    and check_keeps_pins_in_place(game, from, to)
+}
 
 pub spec fn has_each_asset_once(game: Game, packs: Packs) -> Bool {
   every path, _ in game.needs { packs.count((_, files) => files.has(path)) == 1 }
