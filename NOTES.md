@@ -9,7 +9,7 @@
    the manifest give each pack's true status and size. Both compare with what players have: the
    `--shipped` packs, or else the current ones.
 5. No file is lost, altered or made up, and the current and shipped folders are never written to.
-   Only a needed asset's spare, identical copies are dropped. A file that no level lists stays in each
+   Only a needed asset's extra, identical copies are dropped. A file that no level lists stays in each
    pack that has it, and is added to no other.
 6. What's staged is the arrangement that was approved, whole, or nothing.
 7. If the current packs already keep rules 1 to 3 and the budget, moves are only proposed when the
@@ -58,7 +58,7 @@
   Copies that differ are refused. The pack that's left isn't then rebuilt just because its small
   seasonal assets could join one that's downloaded anyway.
 - When a pack is rebuilt, assets that several seasons need go to permanent packs.
-- A season's total in a rebuilt pack leaves out its pinned assets, and the spare copies that are
+- A season's total in a rebuilt pack leaves out its pinned assets, and the extra copies that are
   dropped from it. If it's under the pack cost, the busy assets may get a pack while the stable ones
   stay, if that costs less.
 - A rebuilt pack's name stays with its pinned files and those that no level lists, or else with its

@@ -143,7 +143,7 @@ check matches the rules, and that no plan can skip it.
 
 - Every needed asset is in exactly one pack, and no pack is over the limit.
 - A permanent level never depends on a seasonal pack, nor a seasonal level on another season's.
-- The plan alters no file and makes none up. It loses none, apart from the spare, identical copies of
+- The plan alters no file and makes none up. It loses none, apart from the extra, identical copies of
   a needed asset.
 - A file that's pinned, or that no level lists, stays in each pack that has it, and is added to no
   other.

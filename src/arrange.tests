@@ -23,7 +23,7 @@ test "a pack is spared if that saves more than the pack cost" {
 
 test "a pack can't be spared if it has an edit, a deletion or an added file that no level lists" {
   game =
-    release_of("a: sky=1000 sea=1", "a: sky=1000 hat=40 {each("sea=2", "", "sea=1 spare/x=1")}")
+    release_of("a: sky=1000 sea=1", "a: sky=1000 hat=40 {each("sea=2", "", "sea=1 unlisted/x=1")}")
   expect plan_for(game).packs == game.packs
   expect plan_for(game, budget: 1000) fails Refusal { .. }
 }

@@ -121,7 +121,7 @@ pub fn Plan.source_of(self, holders: Map<Text, Text>, pack: Text, path: Text) ->
   source
 }
 
-// So dropping the spare copies of a needed asset loses nothing.
+// So dropping the extra copies of a needed asset loses nothing.
 proof fn every_copy_matches_the_one_kept(plan: Plan, from: Text, to: Text, path: Text) {
   require plan.game.needs.has(path)
   require plan.game.packs.has(from) and plan.game.packs[from].has(path)

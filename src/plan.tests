@@ -7,7 +7,7 @@ fn plan_for(game: Game, pack_cost: Size = 10, budget: Size? = none) -> Plan {
 }
 
 test "packs that keep the rules and never change are left alone" {
-  game = game_of("a: tree=60 rock=40; empty:; winter: winter/snow=5 spare/x=1")
+  game = game_of("a: tree=60 rock=40; empty:; winter: winter/snow=5 unlisted/x=1")
   plan = plan_for(game)
   expect plan.packs == game.packs and plan.download == 0
 }
@@ -53,11 +53,11 @@ test "a duplicate is dropped from a pack that's worth rebuilding anyway, if the 
 }
 
 test "files that no level lists stay in their packs" {
-  plan = plan_for(game_of("a: sky=95 spare/x=10; b: spare/x=3"))
-  expect plan.packs == packs_of("a: spare/x=10; b: spare/x=3; permanent.1: sky=95")
+  plan = plan_for(game_of("a: sky=95 unlisted/x=10; b: unlisted/x=3"))
+  expect plan.packs == packs_of("a: unlisted/x=10; b: unlisted/x=3; permanent.1: sky=95")
 
-  twins = game_of("a: tree=1 spare/x=2; b: tree=1 spare/x=2")
-  expect plan_for(twins).packs == packs_of("a: tree=1 spare/x=2; b: spare/x=2")
+  twins = game_of("a: tree=1 unlisted/x=2; b: tree=1 unlisted/x=2")
+  expect plan_for(twins).packs == packs_of("a: tree=1 unlisted/x=2; b: unlisted/x=2")
 }
 
 test "a game that can't keep the limit is refused" {
@@ -65,22 +65,22 @@ test "a game that can't keep the limit is refused" {
     message: "a/sky is 101 bytes, so no pack of 100 can hold it",
   }
 
-  expect plan_for(game_of("a: spare/x=60 spare/y=41")) fails Refusal { .. }
-  expect plan_for(game_of("a: sky=100; b: spare/x=60 spare/y=40")).download == 0
+  expect plan_for(game_of("a: unlisted/x=60 unlisted/y=41")) fails Refusal { .. }
+  expect plan_for(game_of("a: sky=100; b: unlisted/x=60 unlisted/y=40")).download == 0
 }
 
 test "a file can't be the folder of another, if a level needs either" {
-  var game = game_of("a: spare/art=1; b: spare/art/sky=1")
+  var game = game_of("a: unlisted/art=1; b: unlisted/art/sky=1")
   expect plan_for(game).packs == game.packs
 
-  game.needs[each("spare/art", "spare/art/sky")] = [Level { name: "town", seasons: [] }]
+  game.needs[each("unlisted/art", "unlisted/art/sky")] = [Level { name: "town", seasons: [] }]
   expect plan_for(game) fails Refusal {
-    message: "spare/art in pack a would clash with spare/art/sky in pack b on a disk that ignores case: rename one",
+    message: "unlisted/art in pack a would clash with unlisted/art/sky in pack b on a disk that ignores case: rename one",
   }
 }
 
 test "a clash between files that no level lists doesn't hide one with a needed asset" {
-  var game = game_of("a: spare/ÉTÉ=1 spare/été=1; b: spare/Été=1 spare/étÉ/sun=1")
+  var game = game_of("a: unlisted/ÉTÉ=1 unlisted/été=1; b: unlisted/Été=1 unlisted/étÉ/sun=1")
   expect plan_for(game).packs == game.packs
 
   game.needs[game.paths()[each(0..4)]] = [Level { name: "town", seasons: [] }]
@@ -141,9 +141,9 @@ test "a file that's busy in a season that's under way leaves a stable pack" {
 }
 
 test "stable files move away from a busy one that can't" {
-  var game = game_of("a: spare/log=1 tree=80")
-  add_edits(edit game, "spare/log", [1, 2, 3])
-  expect plan_for(game).packs == packs_of("a: spare/log=1; permanent.1: tree=80")
+  var game = game_of("a: unlisted/log=1 tree=80")
+  add_edits(edit game, "unlisted/log", [1, 2, 3])
+  expect plan_for(game).packs == packs_of("a: unlisted/log=1; permanent.1: tree=80")
 }
 
 test "busy files from different packs share a new one if they change together" {
@@ -297,7 +297,7 @@ test "a rebuild isn't charged for a pack, if its small assets join one that's do
     == packs_of("ui: atlas=1000; map: sky=5000; permanent.1: prices=20 yule/snow=40")
 }
 
-test "a pack that a repair spares isn't then rebuilt for its small assets" {
+test "a pack that a repair leaves unchanged isn't then rebuilt for its small assets" {
   game =
     snow_game("ui: atlas=1000 yule/snow=40 yule/star=1; yule: yule/sled=6 yule/star=1", edits: 2)
   expect plan_for(game, pack_cost: 1500).download == 6
@@ -334,13 +334,13 @@ test "a pack of nothing but small seasonal assets keeps the stable ones" {
 }
 
 test "small assets keep a new pack if the only other place is one that would then give nothing up" {
-  var game = game_of("a: spare/log=10 spring/egg=31; b: rules=0 spare/x=0 spring/hen=1", 40)
-  add_edits(edit game, "spare/log", [20, 40])
+  var game = game_of("a: unlisted/log=10 spring/egg=31; b: rules=0 unlisted/x=0 spring/hen=1", 40)
+  add_edits(edit game, "unlisted/log", [20, 40])
   add_edits(edit game, "rules", [40])
-  add_edits(edit game, "spare/x", [20])
+  add_edits(edit game, "unlisted/x", [20])
   add_edits(edit game, "spring/hen", [120])
   expect plan_for(game, pack_cost: 64).packs
-    == packs_of("a: spare/log=10; b: rules=0 spare/x=0; spring.1: spring/egg=31 spring/hen=1")
+    == packs_of("a: unlisted/log=10; b: rules=0 unlisted/x=0; spring.1: spring/egg=31 spring/hen=1")
 }
 
 test "an oversized pack's name stays with its pinned assets, which are never parted" {
@@ -373,26 +373,26 @@ test "a small, pinned asset joins no pack of its season, and its expiry is still
 }
 
 test "a pinned asset that's in two packs is refused, unless no level lists it" {
-  game = game_of("a: boot=1 spare/x=2; b: boot=1 sky=9 spare/x=3")
+  game = game_of("a: boot=1 unlisted/x=2; b: boot=1 sky=9 unlisted/x=3")
   expect plan_for(with_pins(game, "boot")) fails Refusal {
     message: "boot is pinned, but is in both a and b: remove one",
   }
 
-  expect plan_for(with_pins(game, "spare/x")).packs == plan_for(game).packs
+  expect plan_for(with_pins(game, "unlisted/x")).packs == plan_for(game).packs
 }
 
 test "an asset can't be pinned in a seasonal pack if it's needed at other times" {
-  game = game_of("winter: boot=1 spare/x=1 spring/egg=1 winter/snow=1")
+  game = game_of("winter: boot=1 unlisted/x=1 spring/egg=1 winter/snow=1")
   expect plan_for(with_pins(game, "winter/snow boot")) fails Refusal {
     message: "boot is pinned in the seasonal pack winter, but is needed at other times: move it or unpin it",
   }
 
   expect plan_for(with_pins(game, "spring/egg")) fails Refusal { .. }
-  expect plan_for(with_pins(game, "winter/snow spare/x")).packs == plan_for(game).packs
+  expect plan_for(with_pins(game, "winter/snow unlisted/x")).packs == plan_for(game).packs
 }
 
 test "a pack is refused if its pinned and unlisted files are over the limit together" {
-  other = each("rules", "spare/x")
+  other = each("rules", "unlisted/x")
   expect plan_for(with_pins(game_of("a: boot=60 {other}=41"), "boot rules")) fails Refusal {
     message: "pack a is over the limit with only the files that can't move: unpin some, such as boot",
   }
@@ -510,7 +510,7 @@ test "no pack is rebuilt without a reason" (
   for name, files in game.packs {
     if left.has(name) { continue }
     needs = game.needs.filter((path, _) => files.has(path))
-    spares_another = left.any((_, other) => needs.any((path, _) => other.has(path)))
+    leaves_another_unchanged = left.any((_, other) => needs.any((path, _) => other.has(path)))
 
     // Or it changes enough to pay, and its small seasonal assets join another pack's files.
     shares_a_pack = plan.forecast.pack_load(game, name, files).cost() > total_size(files)
@@ -524,7 +524,7 @@ test "no pack is rebuilt without a reason" (
 
     // Otherwise it has to be one that would be rebuilt if it were the game's only pack.
     alone = Game { ..game, packs: game.packs.filter((other, _) => other == name), needs }
-    expect spares_another
+    expect leaves_another_unchanged
       or shares_a_pack
       or arrange.arrange(alone, plan.forecast, Policy { pack_cost }) != alone.packs
   }

@@ -55,7 +55,7 @@ fn repairs(plan: Plan) -> List<List<Text>> {
   lines.map(line => [line])
 }
 
-// Lists each asset that leaves a pack, including the spare copies of duplicates.
+// Lists each asset that leaves a pack, including the extra copies of duplicates.
 fn moves(plan: Plan) -> List<List<Text>> {
   claim lists_no_pin(result, plan.game)
 

@@ -7,13 +7,13 @@ fn preview_of(game: Game, on: time.Date = today(), hidden_folders: [Text] = []) 
 }
 
 test "the notes point out what may be mistakes" {
-  var game = game_of("a: tree=1 spare/x=1 spare/y=1 winter/snow=1; frost: rock=1")
+  var game = game_of("a: tree=1 unlisted/x=1 unlisted/y=1 winter/snow=1; frost: rock=1")
   game.seasons[0].packs.push("frost")
   add_edits(edit game, "base/tree", [300])
   expect preview_of(game, on: date("2027-02-01")).contains("""
     Notes
       Days with edits that the estimate replays: 0
-      Files that no level lists, left in their packs: 2, such as spare/x
+      Files that no level lists, left in their packs: 2, such as unlisted/x
       Assets whose seasons are over, kept all the same: 1, such as winter/snow
       Assets in the history that are in no pack, ignored: 1, such as base/tree
       Pack frost goes away, so take it out of season winter after staging
@@ -21,9 +21,9 @@ test "the notes point out what may be mistakes" {
 }
 
 test "the note on pins comes between those on unlisted files and on seasons that are over" {
-  game = samples.with_pins(game_of("a: tree=1 spare/x=1 winter/snow=1"), "winter/snow tree")
+  game = samples.with_pins(game_of("a: tree=1 unlisted/x=1 winter/snow=1"), "winter/snow tree")
   expect notes(plan.propose(game, date("2027-02-01"), 365, Policy { pack_cost: 1 }), [])[1..] == [
-    "Files that no level lists, left in their packs: 1, such as spare/x",
+    "Files that no level lists, left in their packs: 1, such as unlisted/x",
     "Pinned files, left in their packs: 2, such as winter/snow",
     "Assets whose seasons are over, kept all the same: 1, such as winter/snow",
   ]
@@ -55,7 +55,7 @@ test "a repair that adds to later downloads says so" {
 }
 
 test "a name can't send escape codes to the terminal" {
-  expect not preview_of(game_of("a\u{1b}[2J: p\u{1b}=60 q\u{1b}=60 spare/\u{1b}=1")).has(0x1b)
+  expect not preview_of(game_of("a\u{1b}[2J: p\u{1b}=60 q\u{1b}=60 unlisted/\u{1b}=1")).has(0x1b)
   expect not preview_of(game_of("a: p=1"), hidden_folders: [".\u{1b}[2J"]).has(0x1b)
 }
 

@@ -1,11 +1,11 @@
 import ./samples { game_of, packs_of }
 
 test "an asset has to be in exactly one pack" {
-  game = game_of("a: tree=1 rock=1 spare/x=1")
+  game = game_of("a: tree=1 rock=1 unlisted/x=1")
   expect find_faults(game, game.packs).is_empty()
   expect find_faults(game, packs_of("a: tree=1")).not_once == ["rock"]
   expect find_faults(game, packs_of("a: tree=1 rock=1; b: tree=1")).not_once == ["tree"]
-  expect find_faults(game, packs_of("a: tree=1 rock=1 spare/x=1; b: spare/x=2")).is_empty()
+  expect find_faults(game, packs_of("a: tree=1 rock=1 unlisted/x=1; b: unlisted/x=2")).is_empty()
 }
 
 test "a pack may be exactly as large as the limit" {
@@ -57,17 +57,17 @@ test "a lost or altered file is noticed" {
 }
 
 test "a file that no level lists has to stay, even if another pack has the same one" {
-  game = game_of("a: tree=1 spare/x=2; b: spare/x=2")
+  game = game_of("a: tree=1 unlisted/x=2; b: unlisted/x=2")
   expect check_keeps_unlisted_in_place(
     game,
     game.packs,
-    packs_of("a: spare/x=2; b: spare/x=2 tree=1"),
+    packs_of("a: unlisted/x=2; b: unlisted/x=2 tree=1"),
   )
   wrong = each(
-    "a: tree=1; b: spare/x=2",
-    "a: tree=1 spare/x=2",
-    "a: tree=1 spare/x=2; c: spare/x=2",
-    "a: tree=1 spare/x=2; b: spare/x=3",
+    "a: tree=1; b: unlisted/x=2",
+    "a: tree=1 unlisted/x=2",
+    "a: tree=1 unlisted/x=2; c: unlisted/x=2",
+    "a: tree=1 unlisted/x=2; b: unlisted/x=3",
   )
   expect not check_keeps_unlisted_in_place(game, game.packs, packs_of(wrong))
 }

@@ -32,7 +32,7 @@ pub fn season(name: Str, from: Str, to: Str) -> Season {
 }
 
 // Makes a game with two seasons, in which each asset is needed by one level. That level is seasonal
-// if the asset's path begins with "spring/" or "winter/". Nothing needs a path in "spare/".
+// if the asset's path begins with "spring/" or "winter/". Nothing needs a path in "unlisted/".
 pub fn game_of(packs_text: Str, pack_limit: Size = 100) -> Game {
   packs = packs_of(packs_text)
   seasons = [
@@ -43,7 +43,7 @@ pub fn game_of(packs_text: Str, pack_limit: Size = 100) -> Game {
   for _, files in packs {
     for path, _ in files {
       match path.cut('/').0 {
-        "spare" => {}
+        "unlisted" => {}
         "winter" => needs[path] = [Level { name: "rink", seasons: ["winter"] }]
         "spring" => needs[path] = [Level { name: "meadow", seasons: ["spring"] }]
         else => needs[path] = [Level { name: "town", seasons: [] }]
