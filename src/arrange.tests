@@ -1,10 +1,8 @@
 // Examples of releases, in which players have other packs than the current ones.
 import ./plan { Plan }
 import ./game { Refusal }
-import ./samples { add_edits, packs_of, release_of, today, with_pins }
-
-fn plan_for(game: Game, pack_cost: Size = 100, budget: Size? = none) -> Plan {
-  plan.propose(game, today(), 365, Policy { pack_cost, budget })
+import ./samples {
+  add_edits, in_months, next_winter, packs_of, plan_for, release_of, set_winter, with_pins,
 }
 
 test "a pack that's changing anyway is rebuilt for just the pack cost" {
@@ -24,13 +22,14 @@ test "a pack is spared if that saves more than the pack cost" {
 test "a pack can't be spared if it has an edit, a deletion or an added file that no level lists" {
   game =
     release_of("a: sky=1000 sea=1", "a: sky=1000 hat=40 {each("sea=2", "", "sea=1 unlisted/x=1")}")
-  expect plan_for(game).packs == game.packs
-  expect plan_for(game, budget: 1000) fails Refusal { .. }
+  expect plan_for(game, pack_cost: 100).packs == game.packs
+  expect plan_for(game, pack_cost: 100, budget: 1000) fails Refusal { .. }
 }
 
 test "a pack isn't spared if its shipped self breaks a rule" {
-  expect plan_for(release_of("a: p=60 q=60", "a: p=60 q=60 r=1", 100)).download == 121
-  expect plan_for(release_of("winter: p=600", "winter: p=600 winter/snow=1")).packs
+  expect plan_for(release_of("a: p=60 q=60", "a: p=60 q=60 r=1", 100), pack_cost: 100).download
+    == 121
+  expect plan_for(release_of("winter: p=600", "winter: p=600 winter/snow=1"), pack_cost: 100).packs
     == packs_of("winter: winter/snow=1; permanent.1: p=600")
 }
 
@@ -58,16 +57,17 @@ test "an asset that was added to two packs stays in the one that costs least to 
 
 test "a duplicate is dropped from the pack that's changing anyway, however large" {
   game = release_of("a: x=1 sky=900; b: x=1 sea=5", "a: x=1 sky=901; b: x=1 sea=5")
-  expect plan_for(game).packs == packs_of("a: sky=901; b: x=1 sea=5")
+  expect plan_for(game, pack_cost: 100).packs == packs_of("a: sky=901; b: x=1 sea=5")
 }
 
 test "the seasonal assets that leave a spared pack are small or large by their own total" {
   size = each(99, 100)
   shipped = "a: sky=1000 winter/sled=500"
   var game = release_of(shipped, "{shipped} winter/snow={size}; b: sea=10")
-  game.seasons[0] = samples.season("winter", "2027-12-01", "2028-01-31")
+  set_winter(edit game, next_winter())
   home = if size == 99 { "" } else { "; winter.1:" }
-  expect plan_for(game).packs == packs_of("{shipped}; b: sea=10 {home} winter/snow={size}")
+  expect plan_for(game, pack_cost: 100).packs
+    == packs_of("{shipped}; b: sea=10 {home} winter/snow={size}")
 }
 
 test "just enough packs are spared to meet the budget" {
@@ -94,7 +94,7 @@ test "a pack is spared to make room in the budget, only if the rebuild pays for 
 
 test "an empty pack is staged as it is, whatever shipped" {
   game = release_of("emptied: sky=5; a: sea=1", "emptied:; new:; a: sea=1")
-  expect plan_for(game, budget: 0).packs == game.packs
+  expect plan_for(game, pack_cost: 100, budget: 0).packs == game.packs
 }
 
 test "a spared pack's assets join one that's downloaded anyway, and never an unchanged one" {
@@ -126,8 +126,9 @@ test "packs are spared together if that pays for a new pack, though none would a
 
 test "a pack that's left can be a host, though rebuilding it would cost a seasonal pack" {
   var game = release_of("a: sky=50", "a: sky=50 hat=1; b: sea=1 winter/sled=500")
-  game.seasons[0] = samples.season("winter", "2027-12-01", "2028-01-31")
-  expect plan_for(game).packs == packs_of("a: sky=50; b: sea=1 winter/sled=500 hat=1")
+  set_winter(edit game, next_winter())
+  expect plan_for(game, pack_cost: 100).packs
+    == packs_of("a: sky=50; b: sea=1 winter/sled=500 hat=1")
 }
 
 test "the budget that sparing frees is spent on a rebuild" {
@@ -176,29 +177,24 @@ test "of two packs that could host each other's assets, the one that saves more 
 
 test "a pin on an added asset stops a pack from being spared, and one on a shipped asset doesn't" {
   game = release_of("a: sky=1000", "a: sky=1000 cap=5 hat=40")
-  expect plan_for(with_pins(game, "sky")).packs
+  expect plan_for(with_pins(game, "sky"), pack_cost: 100).packs
     == packs_of("a: sky=1000; permanent.1: cap=5 hat=40")
-  expect plan_for(with_pins(game, "hat")).packs == game.packs
-  expect plan_for(with_pins(game, "hat"), budget: 1044) fails Refusal {
+  expect plan_for(with_pins(game, "hat"), pack_cost: 100).packs == game.packs
+  expect plan_for(with_pins(game, "hat"), pack_cost: 100, budget: 1044) fails Refusal {
     message: "the cheapest repairs that were found take 1,045 bytes, which is over the budget",
   }
 }
 
 test "a pinned asset stays in its current pack, and not in the one that it shipped in" {
   game = release_of("a: boot=5 sky=900; b: sea=900", "a: sky=900; b: boot=5 sea=900")
-  expect plan_for(game).packs == game.shipped
-  expect plan_for(with_pins(game, "boot")).packs == game.packs
+  expect plan_for(game, pack_cost: 100).packs == game.shipped
+  expect plan_for(with_pins(game, "boot"), pack_cost: 100).packs == game.packs
 }
 
 // Adds up the download, the estimate and the pack costs.
 fn whole_cost(plan: Plan, pack_cost: Size) -> Int {
   new_packs = plan.packs.count((name, _) => not plan.game.packs.has(name))
   plan.download + plan.later + pack_cost * new_packs
-}
-
-// Records an edit on the first of each of these months of 2026.
-fn add_edits_in(edit game: Game, path: Str, months: [Int]) {
-  game.history[path] = months.map(month => samples.date("2026-0{month}-01"))
 }
 
 fn only_takes_in(plan: Plan, pack: Str) -> Bool {
@@ -209,8 +205,8 @@ fn only_takes_in(plan: Plan, pack: Str) -> Bool {
 test "an unchanged permanent pack doesn't take in a season's small asset" {
   var game =
     samples.game_of("base: atlas=10000 winter/banner=50; shop: winter/badge=200 prices=50", 20_000)
-  game.seasons[0] = samples.season("winter", "2027-12-01", "2028-01-31")
-  for path in ["winter/banner", "prices"] { add_edits_in(edit game, path, [3, 4, 5]) }
+  set_winter(edit game, next_winter())
+  for path in ["winter/banner", "prices"] { add_edits(edit game, path, in_months([3, 4, 5])) }
   proposed = plan_for(game, 1000)
   expect not only_takes_in(proposed, "shop") and whole_cost(proposed, 1000) <= 11_850
 }
@@ -218,18 +214,18 @@ test "an unchanged permanent pack doesn't take in a season's small asset" {
 test "an unchanged seasonal pack doesn't take in an asset to save a pack cost" {
   shipped = "winter: winter/a=10 winter/b=1 winter/c=20"
   var game = release_of(shipped, "extra: map=20 winter/news=10; {shipped}", 200)
-  game.seasons[0] = samples.season("winter", "2027-01-01", "2028-01-31")
-  add_edits_in(edit game, "winter/a", [3, 4])
-  add_edits_in(edit game, "winter/b", [5])
-  add_edits_in(edit game, "winter/news", [3, 4, 5])
+  set_winter(edit game, samples.long_winter())
+  add_edits(edit game, "winter/a", in_months([3, 4]))
+  add_edits(edit game, "winter/b", in_months([5]))
+  add_edits(edit game, "winter/news", in_months([3, 4, 5]))
   proposed = plan_for(game, 40)
   expect not only_takes_in(proposed, "winter") and whole_cost(proposed, 40) <= 193
 }
 
 test "a pack that gives up just its added asset takes no other in" {
   var game = release_of("a: sky=20", "a: sky=20 winter/snow=1; winter: hat=1 winter/sled=10")
-  game.seasons[0] = samples.season("winter", "2027-12-01", "2028-01-31")
-  add_edits_in(edit game, "winter/snow", [4, 6])
+  set_winter(edit game, next_winter())
+  add_edits(edit game, "winter/snow", in_months([4, 6]))
   expect plan_for(game, 300).packs
     == packs_of("a: sky=20 winter/snow=1 hat=1; winter: winter/sled=10")
   expect plan_for(game, 45).packs
@@ -239,9 +235,9 @@ test "a pack that gives up just its added asset takes no other in" {
 test "small assets that no permanent pack may take get a pack of their season" {
   shipped = "a: sky=110; b: sea=140 winter/sled=100"
   var game = release_of(shipped, "a: sky=110 winter/snow=10; b: sea=140 winter/sled=100", 200)
-  game.seasons[0] = samples.season("winter", "2027-12-01", "2028-01-31")
-  add_edits_in(edit game, "winter/sled", [2, 6, 9])
-  add_edits_in(edit game, "winter/snow", [8])
+  set_winter(edit game, next_winter())
+  add_edits(edit game, "winter/sled", in_months([2, 6, 9]))
+  add_edits(edit game, "winter/snow", in_months([8]))
   expect plan_for(game, 800).packs
     == packs_of("a: sky=110; b: sea=140; winter.1: winter/sled=100 winter/snow=10")
 }

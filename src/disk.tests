@@ -1,7 +1,6 @@
 import system { FakeDisk }
 import unix
 import ./game { Game }
-import ./policy { Policy }
 import ./samples
 
 test "a file that's edited after the plan was made stops the staging"
@@ -10,7 +9,7 @@ test "a file that's edited after the plan was made stops the staging"
   io.save("packs/a/tree", "oak")
   top = io.Folder.open_to_read("packs")
   game = Game { ..samples.game_of("a: tree=3"), packs: read_packs(top) }
-  proposed = plan.propose(game, samples.today(), 365, Policy { pack_cost: 0 })
+  proposed = samples.plan_for(game, pack_cost: 0)
   io.save("packs/a/tree", "elm")
   expect stage(proposed, top, "out") fails Refusal {
     message: "packs/a/tree changed while it was being staged",

@@ -49,7 +49,7 @@ test "an expiring file's recent edits join the updates that are expected anyway"
 
 test "a file whose season is over is dead weight" {
   var game = game_of("a: tree=1 winter/snow=10")
-  game.seasons[0] = samples.season("winter", "2026-12-01", "2027-01-06")
+  samples.set_winter(edit game, samples.period("2026-12-01", "2027-01-06"))
   add_edits(edit game, "winter/snow", [3])
   add_edits(edit game, "tree", [4])
   expect later(game) == 11

@@ -27,7 +27,7 @@ test "the lists are joined into a game" {
   expect game.needs["tree"] == [Level { name: "town", seasons: [] }, rink]
   expect game.needs["snow"] == [rink]
   expect game.history["tree"] == [date("2026-05-01")]
-  expect game.seasons == [samples.season("winter", "2026-12-01", "2027-01-31")]
+  expect game.seasons == [samples.season("winter", samples.this_winter())]
 }
 
 test "a season may have several levels, and a level several seasons" {

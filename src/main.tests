@@ -345,7 +345,7 @@ fn write_game(assets: [SampleAsset], seasons: [Seasons]) {
     listed = used.keys().filter(level => seasons[level] == season or seasons[level] == :both)
     inputs.SeasonEntry {
       name: season.name,
-      dates: samples.season(season.name, "2027-01-01", "2027-04-30").dates,
+      dates: [samples.period("2027-01-01", "2027-04-30")],
       levels: listed.map(level => "level{level}"),
       packs: if season == :winter { ["frost"] } else { [] },
     }

@@ -1,9 +1,8 @@
 import random
-import ./game { Contents, Files, Level, Period, Season, total_size }
-import ./samples { add_edits, game_of, packs_of, today, with_pins }
-
-fn plan_for(game: Game, pack_cost: Size = 10, budget: Size? = none) -> Plan {
-  propose(game, today(), 365, Policy { pack_cost, budget })
+import ./game { Contents, Files, Level, total_size }
+import ./samples {
+  add_edits, add_event, game_of, monthly, next_winter, packs_of, plan_for, set_winter, today,
+  with_pins,
 }
 
 test "packs that keep the rules and never change are left alone" {
@@ -106,7 +105,7 @@ test "files that were each edited once aren't taken for busy ones" {
 
 test "a pack that was never edited isn't rebuilt for another pack's edits" {
   var game = game_of("text: p=1 q=1 r=1 s=1; video: trailer=50 winter/film=50")
-  game.seasons[0] = samples.season("winter", "2027-12-01", "2028-01-31")
+  set_winter(edit game, next_winter())
   for day, path in ["p", "q", "r", "s"] { add_edits(edit game, path, [day + 1]) }
   plan = plan_for(game)
   expect (plan.download, plan.later_if_unchanged) == (0, 16)
@@ -180,20 +179,6 @@ test "a refusal names the cheaper repair that an optional move leads to" {
     message: "the cheapest repairs that were found take 10 bytes, which is over the budget",
   }
 }
-
-// Gives the assets to a new season, which is open in this month of 2027 and of 2028.
-fn add_event(edit game: Game, name: Str, month: Int, paths: [Text]) {
-  dates = [2027, 2028].map(year => Period {
-    from: samples.date("{year}-{month.zero_pad(2)}-10"),
-    to: samples.date("{year}-{month.zero_pad(2)}-20"),
-  })
-
-  game.seasons.push(Season { name, dates })
-  for path in paths { game.needs[path] = [Level { name, seasons: [name] }] }
-}
-
-// Returns the days of edits that were 30 days apart, the last of them today.
-fn monthly(edits: Size) -> List<Int> { List.filled_by(edits, at => 365 - 30 * at) }
 
 // Makes a game whose pack ui has an atlas, a busy price list and a badge for each of 12 events.
 fn badge_game() -> Game {
@@ -558,19 +543,23 @@ test "a current pack is only expected to change when its own files give cause" (
   }
 }
 
-// A disk that ignores case takes spellings with the same number for one name.
-table Spelling | text: Str  | number: Int {
-  lower        | "e"        | 1
-  upper        | "E"        | 1
-  padded       | "e "       | 1
-  lower_acute  | "é"        | 2
-  upper_acute  | "É"        | 2
-  combining    | "e\u{301}" | 2
-  longer       | "ee"       | 3
+// A disk that ignores case takes spellings with the same number for one name. The last three are
+// like a new pack's name.
+table Spelling | text: Str      | number: Int {
+  lower        | "e"            | 1
+  upper        | "E"            | 1
+  padded       | "e "           | 1
+  lower_acute  | "é"            | 2
+  upper_acute  | "É"            | 2
+  combining    | "e\u{301}"     | 2
+  longer       | "ee"           | 3
+  new          | "permanent.1"  | 4
+  upper_new    | "Permanent.1"  | 4
+  padded_new   | "permanent.1 " | 4
 }
 
-type Spellings = List<Spelling> where 1 <= it.size <= 3
-data SamplePath { names: Spellings, is_needed: Bool, place: Place }
+type PathNames = List<Spelling> where 1 <= it.size <= 3
+data SamplePath { names: PathNames, is_needed: Bool, place: Place }
 
 // A longer list would nearly always have a clash.
 type SamplePaths = List<SamplePath> where it.size <= 5
@@ -611,23 +600,11 @@ test "a game is refused just when a needed asset clashes with a file, ignoring c
   expect reasons.is_empty()
 }
 
-// A disk that ignores case takes spellings with the same number for one pack. The last three are
-// like a new pack's name.
-table PackSpelling | text: Str      | number: Int {
-  lower            | "e"            | 1
-  upper            | "E"            | 1
-  acute            | "É"            | 2
-  combining        | "e\u{301}"     | 2
-  new              | "permanent.1"  | 3
-  upper_new        | "Permanent.1"  | 3
-  padded           | "permanent.1 " | 3
-}
-
-type PackSpellings = List<PackSpelling> where it.size <= 3
+type PackNames = List<Spelling> where it.size <= 3
 
 test "a game is refused just when a current pack's name clashes with another's, ignoring case" (
-  current: PackSpellings,
-  shipped: PackSpellings?,
+  current: PackNames,
+  shipped: PackNames?,
 ) {
   var game = game_of("oversized: p=60 q=60")
   for pack in current { game.packs[pack.text] = Files() }
@@ -650,7 +627,7 @@ test "a game is refused just when a current pack's name clashes with another's, 
   }
 
   expect reasons.is_empty()
-  is_taken = (current + (shipped else [])).any(pack => pack.number == 3)
+  is_taken = (current + (shipped else [])).any(pack => pack.number == Spelling.new.number)
   expect homes_of(plan.packs, "q") == [if is_taken { "permanent.2" } else { "permanent.1" }]
 }
 
@@ -856,7 +833,7 @@ fn sample_trades(edit rng: random.Rng) -> Game {
   }
 
   var game = sample_release(assets, u8(rng.below(256)))
-  game.seasons[0].dates = samples.season("winter", "2027-12-01", "2028-01-31").dates
+  set_winter(edit game, next_winter())
   if rng.chance(0.3) { game.shipped = none }
   game
 }

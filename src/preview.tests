@@ -90,8 +90,7 @@ test "the net saving counts what the moves take off the download" {
 test "a download that's over the budget with nothing moved is the last repair" {
   game = release_of("a: sky=100", "a: sky=100 hat=5", pack_limit: 100)
   repairs_by_budget = [104, 105].map(budget => {
-    repairs(plan.propose(game, today(), 365, Policy { pack_cost: 1, budget: Size(budget) }))
-      .join([])
+    repairs(samples.plan_for(game, pack_cost: 1, budget: Size(budget))).join([])
   })
 
   expect repairs_by_budget[0]

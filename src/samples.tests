@@ -1,6 +1,8 @@
 // Short ways to write small games in tests.
 import time { Date }
 import ./game { Contents, Files, Game, Level, Packs, Period, Season }
+import ./plan { Plan }
+import ./policy { Policy }
 
 pub fn date(text: Str) -> Date { Date.read(text) else panic("a test's date is wrong") }
 
@@ -27,18 +29,24 @@ pub fn packs_of(text: Str) -> Packs {
   packs
 }
 
-pub fn season(name: Str, from: Str, to: Str) -> Season {
-  Season { name, dates: [Period { from: date(from), to: date(to) }] }
-}
+pub fn period(from: Str, to: Str) -> Period { Period { from: date(from), to: date(to) } }
+
+// This one is under way today, and soon ends.
+pub fn this_winter() -> Period { period("2026-12-01", "2027-01-31") }
+
+// This one ends after a 365-day forecast does.
+pub fn next_winter() -> Period { period("2027-12-01", "2028-01-31") }
+
+// This one is open on every day of that forecast.
+pub fn long_winter() -> Period { Period { ..next_winter(), from: date("2027-01-01") } }
+
+pub fn season(name: Str, dates: Period) -> Season { Season { name, dates: [dates] } }
 
 // Makes a game with two seasons, in which each asset is needed by one level. That level is seasonal
 // if the asset's path begins with "spring/" or "winter/". Nothing needs a path in "unlisted/".
 pub fn game_of(packs_text: Str, pack_limit: Size = 100) -> Game {
   packs = packs_of(packs_text)
-  seasons = [
-    season("winter", "2026-12-01", "2027-01-31"),
-    season("spring", "2027-04-01", "2027-04-30"),
-  ]
+  seasons = [season("winter", this_winter()), season("spring", period("2027-04-01", "2027-04-30"))]
   var needs = Map<Text, List<Level>>()
   for _, files in packs {
     for path, _ in files {
@@ -59,6 +67,20 @@ pub fn release_of(shipped: Str, current: Str, pack_limit: Size = 4000) -> Game {
   Game { ..game_of(current, pack_limit), shipped: packs_of(shipped) }
 }
 
+// Gives the game's winter other dates.
+pub fn set_winter(edit game: Game, dates: Period) { game.seasons[0].dates = [dates] }
+
+// Gives the assets to a new season, which is open in this month of 2027 and of 2028.
+pub fn add_event(edit game: Game, name: Str, month: Int, paths: [Text]) {
+  dates = [2027, 2028].map(year => Period {
+    from: date("{year}-{month.zero_pad(2)}-10"),
+    to: date("{year}-{month.zero_pad(2)}-20"),
+  })
+
+  game.seasons.push(Season { name, dates })
+  for path in paths { game.needs[path] = [Level { name, seasons: [name] }] }
+}
+
 // Pins paths that are written as "boot atlas".
 pub fn with_pins(take game: Game, paths: Str) -> Game {
   Game { ..game, pins: Set.of(paths.words().map(path => "{path}")) }
@@ -71,4 +93,17 @@ pub fn days_from_today(days: Int) -> Date { today().plus_days(days) else panic("
 // Records edits that a 365-day forecast replays on these days.
 pub fn add_edits(edit game: Game, path: Str, days: [Int]) {
   game.history.get_or_insert(path, []).append(days.map(day => days_from_today(day - 365)))
+}
+
+// Returns the days of edits that were 30 days apart, the last of them today.
+pub fn monthly(edits: Size) -> List<Int> { List.filled_by(edits, at => 365 - 30 * at) }
+
+// Returns the days of edits that were on the first of these months of 2026.
+pub fn in_months(months: [Int]) -> List<Int> {
+  months.map(month => 365 - time.days_between(date("2026-{month.zero_pad(2)}-01"), today()))
+}
+
+// Plans from today, for 365 days.
+pub fn plan_for(game: Game, pack_cost: Size = 10, budget: Size? = none) -> Plan {
+  plan.propose(game, today(), 365, Policy { pack_cost, budget })
 }
