@@ -1,8 +1,8 @@
-import random
-import ./game { Contents, Files, Level, total_size }
+// Examples of plans.
+import ./game { Game, Level, Refusal }
 import ./samples {
-  add_edits, add_event, game_of, monthly, next_winter, packs_of, plan_for, set_winter, today,
-  with_pins,
+  add_edits, add_event, days_from_today, files_of, game_of, monthly, next_winter, packs_of,
+  plan_for, release_of, set_winter, with_pins,
 }
 
 test "packs that keep the rules and never change are left alone" {
@@ -19,7 +19,7 @@ test "an oversized pack is divided, and its largest part keeps the name" {
 }
 
 test "a new pack never takes a shipped pack's name, ignoring case" {
-  game = samples.release_of("PERMANENT.1: old=1; permanent.2: q=60", "a: p=70 q=60", 100)
+  game = release_of("PERMANENT.1: old=1; permanent.2: q=60", "a: p=70 q=60", 100)
   expect plan_for(game).packs == packs_of("a: p=70; permanent.3: q=60")
 }
 
@@ -133,7 +133,7 @@ test "expiring files move to their seasons' packs" {
 
 test "a file that's busy in a season that's under way leaves a stable pack" {
   var game = game_of("a: tree=80 winter/event=2")
-  game.history["winter/event"] = [-1, -5, -9, -13, -17].map(day => samples.days_from_today(day))
+  game.history["winter/event"] = [-1, -5, -9, -13, -17].map(day => days_from_today(day))
   plan = plan_for(game)
   expect plan.packs == packs_of("a: tree=80; winter.1: winter/event=2")
   expect (plan.download, plan.later, plan.later_if_unchanged) == (82, 5 * 2, 5 * 82 + 80)
@@ -263,7 +263,7 @@ test "a small, expiring asset joins its season's pack only if that's downloaded 
   packs = "a: p=60 q=60 winter/snow=5; winter: winter/sled=6"
   expect plan_for(game_of(packs), pack_cost: 500).packs["a"].has("winter/snow")
   expect plan_for(game_of("{packs} tree=1"), pack_cost: 500).packs["winter"]
-    == samples.files_of("winter/sled=6 winter/snow=5")
+    == files_of("winter/sled=6 winter/snow=5")
 }
 
 test "a rebuild isn't charged for a pack, if its small assets join one that's downloaded anyway" {
@@ -354,7 +354,7 @@ test "a seasonal asset that's pinned in a permanent pack doesn't count toward it
 test "a small, pinned asset joins no pack of its season, and its expiry is still estimated" {
   game = game_of("a: p=60 q=60 winter/snow=5; winter: tree=1 winter/sled=6")
   plan = plan_for(with_pins(game, "winter/snow"), pack_cost: 500)
-  expect plan.packs["a"] == samples.files_of("p=60 winter/snow=5") and plan.later == 60
+  expect plan.packs["a"] == files_of("p=60 winter/snow=5") and plan.later == 60
 }
 
 test "a pinned asset that's in two packs is refused, unless no level lists it" {
@@ -383,584 +383,4 @@ test "a pack is refused if its pinned and unlisted files are over the limit toge
   }
 
   expect plan_for(with_pins(game_of("a: boot=60 {other}=40"), "boot rules")).download == 0
-}
-
-type Small = Int where 0 <= it <= 40
-type Day = Int where 0 <= it <= 6
-type Use = town | rink | meadow | rink_and_meadow | town_and_rink | fair | unlisted
-
-table Place | folder: Str {
-  a         | "a"
-  b         | "b"
-  taken     | "permanent.1"
-  winter    | "winter"
-  frost     | "frost"
-  spring    | "spring.1"
-}
-
-data SampleAsset { size: Small, use: Use, edits: List<Day>, place: Place, duplicate: Place? }
-
-fn sample_game(assets: [SampleAsset], limit: Size) -> Game {
-  var game = game_of("frost:", limit)
-  game.seasons[0].packs.push("frost")
-  (town, fair) =
-    (Level { name: "town", seasons: [] }, Level { name: "fair", seasons: ["winter", "spring"] })
-  (rink, meadow) =
-    (Level { name: "rink", seasons: ["winter"] }, Level { name: "meadow", seasons: ["spring"] })
-  for at, asset in assets {
-    path = "file{at}"
-    for place in [asset.place, asset.duplicate else asset.place] {
-      game.packs.get_or_insert(place.folder, Files())[path] = Contents {
-        size: asset.size,
-        digest: [0; 32],
-      }
-    }
-
-    add_edits(edit game, path, asset.edits.map(day => day * 20))
-    game.needs[path] = match asset.use {
-      :town => [town]
-      :rink => [rink]
-      :meadow => [meadow]
-      :rink_and_meadow => [rink, meadow]
-      :town_and_rink => [town, rink]
-      :fair => [fair]
-      :unlisted => continue
-    }
-  }
-
-  game
-}
-
-// The claims allow `propose` to panic or refuse, so this checks that it doesn't without cause. It
-// also checks the rules in a way that shares nothing with rules.stet.
-test "every game that can keep the rules gets a plan that does" (
-  assets: List<SampleAsset>,
-  slack: u8,
-  pack_cost: Small,
-) {
-  limit = 40 + Size(slack)
-  game = sample_game(assets, limit)
-  is_stuck = Place.all.any(place => {
-    stuck = assets.filter(
-      asset => asset.use == :unlisted and (asset.place == place or asset.duplicate == place)
-    )
-    stuck.sum(asset => asset.size) > limit
-  })
-
-  if is_stuck {
-    expect plan_for(game, pack_cost) fails Refusal { .. }
-    return
-  }
-
-  plan = plan_for(game, pack_cost)
-  for at, asset in assets {
-    homes = plan.packs.filter((_, files) => files.has("file{at}")).keys()
-    if asset.use == :unlisted {
-      expect Set.of(homes) == Set.of(game.packs.filter((_, files) => files.has("file{at}")).keys())
-      continue
-    }
-
-    expect homes.size == 1
-    if homes[0].starts_with("winter") or homes[0] == "frost" { expect asset.use == :rink }
-    if homes[0].starts_with("spring") { expect asset.use == :meadow }
-  }
-
-  var download = 0
-  for name, files in plan.packs {
-    size = files.values().sum(contents => contents.size)
-    expect size <= limit
-    if game.packs.get(name)?.keys().sorted() != files.keys().sorted() { download += size }
-  }
-
-  expect plan.download == download
-
-  // With nothing to repair, any budget can be met.
-  _ = plan_for(Game { ..game, packs: plan.packs }, pack_cost, budget: Size(slack))
-}
-
-// Makes a game whose limit has room for the files that can't move.
-fn feasible_game(assets: [SampleAsset], slack: u8) -> Game {
-  stuck = assets.filter(asset => asset.use == :unlisted).sum(asset => asset.size)
-  sample_game(assets, max(40, stuck) + slack)
-}
-
-test "no pack is rebuilt without a reason" (
-  assets: List<SampleAsset>,
-  slack: u8,
-  pack_cost: Small,
-) {
-  game = feasible_game(assets, slack)
-  plan = plan_for(game, pack_cost)
-  left = game.packs.filter((name, files) => plan.packs.get(name) == files)
-  for name, files in game.packs {
-    if left.has(name) { continue }
-    needs = game.needs.filter((path, _) => files.has(path))
-    leaves_another_unchanged = left.any((_, other) => needs.any((path, _) => other.has(path)))
-
-    // Or it changes enough to pay, and its small seasonal assets join another pack's files.
-    shares_a_pack = plan.forecast.pack_load(game, name, files).cost() > total_size(files)
-      and small_seasonal_paths(assets, pack_cost).any(path => {
-        files.has(path) and plan.packs.any((home, others) => {
-          home != name
-            and others.has(path)
-            and (game.packs.has(home) or others.any((other, _) => not files.has(other)))
-        })
-      })
-
-    // Otherwise it has to be one that would be rebuilt if it were the game's only pack.
-    alone = Game { ..game, packs: game.packs.filter((other, _) => other == name), needs }
-    expect leaves_another_unchanged
-      or shares_a_pack
-      or arrange.arrange(alone, plan.forecast, Policy { pack_cost }) != alone.packs
-  }
-}
-
-test "any budget that covers the repairs that a refusal names is accepted" (
-  assets: List<SampleAsset>,
-  slack: u8,
-  extra: u8,
-) {
-  game = feasible_game(assets, slack)
-  var least = 0
-  _ = plan_for(game, pack_cost: 0, budget: 0) catch e {
-    least = e.message.replace(",", "").words().filter_map(word => word.to_int())[0]
-  }
-
-  expect plan_for(game, pack_cost: 0, budget: Size(least)).download == least
-  expect plan_for(game, pack_cost: 0, budget: Size(least + extra)).download <= least + extra
-}
-
-// So the edits that are only guessed at can lower an estimated saving, and never raise it.
-test "a current pack is only expected to change when its own files give cause" (
-  assets: List<SampleAsset>,
-  days_later: Small,
-) {
-  game = feasible_game(assets, 0)
-  forecast = Forecast(game, samples.days_from_today(days_later), 365)
-  for name, files in game.packs {
-    load = forecast.pack_load(game, name, files)
-    expect load.cost() == load.known_cost()
-  }
-}
-
-// A disk that ignores case takes spellings with the same number for one name. The last three are
-// like a new pack's name.
-table Spelling | text: Str      | number: Int {
-  lower        | "e"            | 1
-  upper        | "E"            | 1
-  padded       | "e "           | 1
-  lower_acute  | "é"            | 2
-  upper_acute  | "É"            | 2
-  combining    | "e\u{301}"     | 2
-  longer       | "ee"           | 3
-  new          | "permanent.1"  | 4
-  upper_new    | "Permanent.1"  | 4
-  padded_new   | "permanent.1 " | 4
-}
-
-type PathNames = List<Spelling> where 1 <= it.size <= 3
-data SamplePath { names: PathNames, is_needed: Bool, place: Place }
-
-// A longer list would nearly always have a clash.
-type SamplePaths = List<SamplePath> where it.size <= 5
-
-fn SamplePath.text(self) -> Text { @names.map(name => name.text).join("/") }
-
-test "a game is refused just when a needed asset clashes with a file, ignoring case" (
-  files: SamplePaths,
-) {
-  var game = game_of("a:")
-  for file in files {
-    edit pack = game.packs.get_or_insert(file.place.folder, Files())
-    pack[file.text()] = Contents { size: 1, digest: [0; 32] }
-    if file.is_needed {
-      game.needs[file.text()] = [Level { name: "town", seasons: [] }]
-    }
-  }
-
-  var reasons = List<Text>()
-  for first in files {
-    for second in files {
-      start = second.names.first_items(first.names.size)
-      if first.text() != second.text()
-          and (game.needs.has(first.text()) or game.needs.has(second.text()))
-          and first.names.map(name => name.number) == start.map(name => name.number) {
-        one = "{first.text()} in pack {first.place.folder}"
-        other = "{second.text()} in pack {second.place.folder}"
-        reasons.push("{one} would clash with {other} on a disk that ignores case: rename one")
-      }
-    }
-  }
-
-  _ = plan_for(game) catch e {
-    expect reasons.has(e.message)
-    return
-  }
-
-  expect reasons.is_empty()
-}
-
-type PackNames = List<Spelling> where it.size <= 3
-
-test "a game is refused just when a current pack's name clashes with another's, ignoring case" (
-  current: PackNames,
-  shipped: PackNames?,
-) {
-  var game = game_of("oversized: p=60 q=60")
-  for pack in current { game.packs[pack.text] = Files() }
-  game.shipped = shipped.map(packs => Map.of(packs, pack => ("{pack.text}", Files())))
-
-  var reasons = List<Text>()
-  for pack in current {
-    for at, other in current + (shipped else []) {
-      if pack == other or pack.number != other.number { continue }
-      kind = if at < current.size { "pack" } else { "the shipped pack" }
-      reasons.push(
-        "pack {pack.text} would clash with {kind} {other.text} on a disk that ignores case"
-      )
-    }
-  }
-
-  plan = plan_for(game) catch e {
-    expect reasons.any(reason => e.message.starts_with(reason))
-    return
-  }
-
-  expect reasons.is_empty()
-  is_taken = (current + (shipped else [])).any(pack => pack.number == Spelling.new.number)
-  expect homes_of(plan.packs, "q") == [if is_taken { "permanent.2" } else { "permanent.1" }]
-}
-
-// Returns the paths of the assets that only one season needs, wherever that season's assets in a
-// permanent pack come to less than the pack cost.
-fn small_seasonal_paths(assets: [SampleAsset], pack_cost: Size) -> Set<Text> {
-  var paths = Set<Text>()
-  for at, asset in assets {
-    alike = assets.filter(other => other.place == asset.place and other.use == asset.use)
-    if asset.place is :a | :b | :taken
-        and asset.use is :rink | :meadow
-        and alike.sum(other => other.size) < pack_cost {
-      paths.add("file{at}")
-    }
-  }
-
-  paths
-}
-
-test "a season's assets go to its packs, but small ones only get a new pack that pays" (
-  drawn: List<SampleAsset>,
-  slack: u8,
-  pack_cost: u8,
-) {
-  assets = drawn.map(asset => SampleAsset { ..asset, duplicate: none })
-  game = feasible_game(assets, slack)
-  small = small_seasonal_paths(assets, pack_cost)
-  plan = plan_for(game, pack_cost)
-  downloaded = plan.packs.filter((name, files) => game.packs.get(name) != files)
-  permanent = downloaded.filter((name, _) => game.season_of(name) is none)
-  for at, asset in assets {
-    if asset.use is :rink | :meadow and not small.has("file{at}") {
-      expect not permanent.any((_, files) => files.has("file{at}"))
-    }
-  }
-
-  for name, files in downloaded {
-    if permanent.has(name) or files.any((path, _) => not small.has(path)) { continue }
-    for host, _ in permanent {
-      var kept = plan.packs.filter((other, _) => other != name)
-      for path, contents in files { kept[host][path] = contents }
-      gives_nothing_up = game.packs.get(host)?.all((path, _) => kept[host].has(path)) == true
-      expect total_size(kept[host]) > game.pack_limit
-        or (gives_nothing_up and kept[host] != game.packs[host])
-        or plan.forecast.later_downloads(game, kept) - plan.later > pack_cost
-    }
-  }
-}
-
-data Badge { size: Small, edits: List<Day> }
-
-test "small seasonal assets stop no rebuild that permanent ones would allow" (
-  badges: List<Badge>,
-  price_edits: Day,
-  extra_cost: u8,
-) {
-  names = List.filled_by(badges.size, at => "badge{at}={badges[at].size}").join(" ")
-  var game = game_of("ui: atlas=200 prices=5 {names}", pack_limit: 20_000)
-  add_edits(edit game, "prices", monthly(price_edits))
-  for at, badge in badges {
-    add_edits(edit game, "badge{at}", badge.edits.map(day => day * 20))
-  }
-
-  pack_cost = 41 + Size(extra_cost)
-  if_permanent = plan_for(game, pack_cost)
-
-  for at in 0..badges.size {
-    add_event(edit game, "event{at}", at % 12 + 1, ["badge{at}"])
-  }
-
-  expect plan_for(game, pack_cost).download >= if_permanent.download
-}
-
-// `copied` means that only the asset's first copy has shipped.
-type Change = added | edited | deleted | copied | moved(Place)
-data ReleaseAsset { asset: SampleAsset, change: Change? }
-
-fn sample_release(assets: [ReleaseAsset], slack: u8) -> Game {
-  current = assets.filter(each => each.change != :deleted)
-  var game = feasible_game(current.map(each => each.asset), slack), shipped = Packs()
-  for at, each in current + assets.filter(other => other.change == :deleted) {
-    asset = each.asset
-    places: List<Place> = match each.change {
-      some(:added) => []
-      some(:copied) => [asset.place]
-      some(:moved(from)) => [from]
-      else => [asset.place, asset.duplicate else asset.place]
-    }
-
-    contents = Contents {
-      size: asset.size,
-      digest: [if each.change == :edited { 1 } else { 0 }; 32],
-    }
-
-    for place in places {
-      shipped.get_or_insert(place.folder, Files())["file{at}"] = contents
-    }
-  }
-
-  game.shipped = shipped
-  game
-}
-
-test "every release gets a plan, whose moves pay unless they're repairs" (
-  assets: List<ReleaseAsset>,
-  slack: u8,
-  pack_cost: u8,
-  budget: u8?,
-) {
-  game = sample_release(assets, slack)
-  shipped = game.shipped else panic("it's a release")
-  is_sound = rules.find_faults(game, game.packs).is_empty()
-  unmoved = bytes_to_fetch(shipped, game.packs)
-  is_repair = not is_sound or (budget is some(most) and unmoved > most)
-  plan = plan_for(game, pack_cost, budget.map(most => Size(most))) catch e {
-    expect is_repair and budget is not none and e.message.ends_with("over the budget")
-    return
-  }
-
-  expect (plan.download, plan.download_if_unchanged)
-    == (bytes_to_fetch(shipped, plan.packs), unmoved)
-  expect is_repair
-    or plan.packs == game.packs
-    or plan.download + plan.later < unmoved + plan.later_if_unchanged
-}
-
-fn bytes_to_fetch(shipped: Packs, packs: Packs) -> Int {
-  packs.filter((name, files) => shipped.get(name) != files).values().sum(total_size)
-}
-
-test "shipping the current packs changes no plan" (
-  assets: List<SampleAsset>,
-  slack: u8,
-  pack_cost: u8,
-) {
-  game = feasible_game(assets, slack)
-  expect plan_for(Game { ..game, shipped: game.packs }, pack_cost).packs
-    == plan_for(game, pack_cost).packs
-}
-
-// Makes a release that has only added assets, and needs no repairs.
-fn sample_additions(assets: [(SampleAsset, Bool)], slack: u8) -> Game {
-  var game = feasible_game(assets.map(((asset, _)) => asset), slack)
-  game.packs = plan_for(game, pack_cost: 10_000).packs
-  added =
-    Set.of(List.filled_by(assets.size, at => at).filter(at => assets[at].1).map(at => "file{at}"))
-  var shipped = copy game.packs
-  for name, _ in game.packs {
-    shipped[name].retain((path, _) => not (added.has(path) and game.needs.has(path)))
-  }
-
-  game.shipped = shipped
-  game
-}
-
-test "a release of added assets meets any budget that covers just those" (
-  assets: List<(SampleAsset, Bool)>,
-  slack: u8,
-  pack_cost: u8,
-  extra: u8,
-) {
-  game = sample_additions(assets, slack)
-  added = game.packs.values().sum(total_size) - game.installed().values().sum(total_size)
-  expect plan_for(game, pack_cost, Size(added + extra)).download <= added + extra
-  if added > 0 {
-    expect plan_for(game, pack_cost, Size(added - 1)) fails Refusal { .. }
-  }
-}
-
-test "no unchanged pack is downloaded just to take other packs' assets" (
-  assets: List<(SampleAsset, Bool)>,
-  slack: u8,
-  pack_cost: u8,
-) {
-  game = sample_additions(assets, slack)
-  for name, files in plan_for(game, pack_cost).packs {
-    if game.packs.get(name) is some(had) and game.installed()[name] == had {
-      expect files == had or had.any((path, _) => not files.has(path))
-    }
-  }
-}
-
-// Makes a game whose packs often trade assets. They have a few each, many of them seasonal, and
-// the busy ones share their days.
-fn sample_trades(edit rng: random.Rng) -> Game {
-  edits: List<List<Day>> = [[], [], [1, 2, 3], [1, 2, 3], [1, 2], [4]]
-  uses: List<Use> = [:town, :town, :rink, :rink, :meadow]
-  var assets = List<ReleaseAsset>()
-  for place in rng.sample([Place.a, :b, :taken, :winter], Size(rng.between(2, 3))) {
-    has_changed = rng.chance(0.5)
-    for _ in 0..rng.between(2, 3) {
-      asset = SampleAsset {
-        size: Small(rng.between(1, if rng.chance(0.5) { 5 } else { 40 })),
-        use: uses[rng.below(uses.size)],
-        edits: edits[rng.below(edits.size)],
-        place,
-        duplicate: if rng.chance(0.03) { rng.choice(Place.all) } else { none },
-      }
-
-      is_added = has_changed and rng.chance(0.4)
-      assets.push(ReleaseAsset { asset, change: if is_added { :added } else { none } })
-    }
-  }
-
-  var game = sample_release(assets, u8(rng.below(256)))
-  set_winter(edit game, next_winter())
-  if rng.chance(0.3) { game.shipped = none }
-  game
-}
-
-test "where packs trade assets, each that's downloaded would be without those it took in" (
-  seed: u64,
-) {
-  set_time_limit(120s)
-  var rng = random.new(seed)
-  for _ in 0..100 {
-    game = sample_trades(edit rng)
-    for name, files in plan_for(game, Size(rng.below(150))).packs {
-      had = game.installed().get(name) else continue
-      own = files.filter((path, _) => game.packs[name].has(path))
-      expect files == had or own != had
-    }
-  }
-}
-
-test "no pack is left with one added asset that would cost less in a downloaded pack or a new one" (
-  assets: List<(SampleAsset, Bool)>,
-  slack: u8,
-  pack_cost: u8,
-) {
-  game = sample_additions(assets, slack)
-  shipped = game.installed()
-  plan = plan_for(game, pack_cost)
-  downloaded = plan.packs.filter((name, files) => shipped.get(name) != files)
-  for name, files in downloaded {
-    if game.packs.get(name) != files { continue }
-    [path] = files.keys().filter(each => not shipped[name].has(each)) else continue
-    if game.needs[path].all(level => level.seasons.size == 1) { continue }
-    for host in downloaded.keys() + ["new"] {
-      if host == name or game.season_of(host) is not none { continue }
-      var spared = copy plan.packs
-      spared[name] = shipped[name]
-      spared.get_or_insert(host, Files())[path] = files[path]
-      cost = bytes_to_fetch(shipped, spared)
-        + plan.forecast.later_downloads(game, spared)
-        + if host == "new" { pack_cost } else { 0 }
-      expect total_size(spared[host]) > game.pack_limit or cost >= plan.download + plan.later
-    }
-  }
-}
-
-fn sample_pins(take game: Game, are_pinned: [Bool]) -> Game {
-  for at, is_pinned in are_pinned {
-    if is_pinned { game.pins.add("file{at}") }
-  }
-
-  game
-}
-
-fn homes_of(packs: Packs, path: Str) -> List<Text> {
-  packs.filter((_, files) => files.has(path)).keys().sorted()
-}
-
-fn SampleAsset.is_in(self, place: Place) -> Bool { @place == place or @duplicate == place }
-
-// Returns whether it could stay as it is in a game that keeps the rules.
-fn SampleAsset.can_stay(self) -> Bool {
-  suits_its_pack = match @place {
-    :winter | :frost => @use == :rink
-    :spring => @use == :meadow
-    else => true
-  }
-
-  @use == :unlisted or (suits_its_pack and (@duplicate else @place) == @place)
-}
-
-test "pins are refused just when no arrangement can keep them" (
-  drawn: List<(SampleAsset, Bool)>,
-  slack: u8,
-  pack_cost: u8,
-) {
-  assets = drawn.map(((asset, _)) => asset)
-  game = sample_pins(feasible_game(assets, slack), drawn.map(((_, is_pinned)) => is_pinned))
-  fixed = drawn.filter(((asset, is_pinned)) => is_pinned or asset.use == :unlisted)
-  is_possible = fixed.all(((asset, _)) => asset.can_stay()) and Place.all.all(place => {
-    fixed.sum(((asset, _)) => if asset.is_in(place) { asset.size } else { 0 }) <= game.pack_limit
-  })
-
-  if is_possible {
-    _ = plan_for(game, pack_cost)
-  } else {
-    expect plan_for(game, pack_cost) fails Refusal { .. }
-  }
-}
-
-test "pinned assets stay in their packs in any release, and change no estimate" (
-  drawn: List<(ReleaseAsset, Bool)>,
-  has_shipped: Bool,
-  slack: u8,
-  pack_cost: u8,
-  budget: u8?,
-) {
-  var unpinned = sample_release(drawn.map(((each, _)) => each), slack)
-  if not has_shipped { unpinned.shipped = none }
-
-  // The test above has the pins that are refused. These are all possible.
-  current = drawn.filter(((each, _)) => each.change != :deleted)
-  unpinned.pack_limit += current.sum(((each, is_pinned)) => {
-    if is_pinned and each.asset.can_stay() { each.asset.size } else { 0 }
-  })
-
-  game =
-    sample_pins(unpinned, current.map(((each, is_pinned)) => is_pinned and each.asset.can_stay()))
-  plan = plan_for(game, pack_cost, budget.map(most => Size(most))) catch e {
-    expect budget is not none and e.message.ends_with("over the budget")
-    return
-  }
-
-  for path in game.pins {
-    expect homes_of(plan.packs, path) == homes_of(game.packs, path)
-  }
-
-  forecast = Forecast(unpinned, today(), 365)
-  expect plan.later == forecast.later_downloads(unpinned, plan.packs)
-  expect plan.later_if_unchanged == forecast.later_downloads(unpinned, game.packs)
-}
-
-test "pinning the files that no level lists changes no plan" (
-  assets: List<ReleaseAsset>,
-  slack: u8,
-  pack_cost: u8,
-) {
-  game = sample_release(assets, slack)
-  pins = Set.of(game.paths().filter(path => not game.needs.has(path)))
-  expect plan_for(Game { ..game, pins }, pack_cost).packs == plan_for(game, pack_cost).packs
 }

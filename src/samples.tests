@@ -107,3 +107,8 @@ pub fn in_months(months: [Int]) -> List<Int> {
 pub fn plan_for(game: Game, pack_cost: Size = 10, budget: Size? = none) -> Plan {
   plan.propose(game, today(), 365, Policy { pack_cost, budget })
 }
+
+// Returns the names of the packs that have this path, in order.
+pub fn homes_of(packs: Packs, path: Str) -> List<Text> {
+  packs.filter((_, files) => files.has(path)).keys().sorted()
+}
