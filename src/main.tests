@@ -1,6 +1,7 @@
 // These tests run the real main on a simulated machine.
 import json
 import server/scenarios { CommandResult, read_file, run_command, write_file }
+import ./game { Period }
 import ./samples
 
 const inputs_given =
@@ -26,6 +27,7 @@ const history_csv = """
 const seasons_json =
   `[{"name": "winter", "dates": [{"from": "2026-12-01", "to": "2027-01-31"}], "levels": ["rink"]}]`
 
+// A game with one repair, since the town needs the font, and one busy file.
 fn with_game(scene: fn()) {
   files: List<(Text, Text)> = [
     ("levels.csv", levels_csv),
@@ -140,10 +142,18 @@ test "a wrong command line exits with 2" with scenarios {
   })
 }
 
+// Returns the approval code that a preview printed.
+fn code_of(shown: CommandResult) -> Text {
+  shown.stdout.words().last() else panic("the preview failed")
+}
+
+fn stage_command(options: Str, code: Str, out: Str = "out") -> Text {
+  "stage {inputs_given} {options} --approve {code} --out {out}"
+}
+
 // Returns the command that stages what the preview shows now.
 fn approved_command(out: Str = "out") -> Text {
-  code = run_preview_command().stdout.words().last() else panic("the preview failed")
-  "stage {inputs_given} --limit 1kB --approve {code} --out {out}"
+  stage_command("--limit 1kB", code_of(run_preview_command()), out)
 }
 
 test "staging copies the approved arrangement, even days later, and leaves the packs alone"
@@ -167,10 +177,7 @@ test "staging copies the approved arrangement, even days later, and leaves the p
         `{"name":"winter","season":"winter","status":"changed","bytes":300}]}`,
       ].join("")
 
-    again = run_command(
-      "preview {inputs_given.replace("packs packs", "packs out/packs")} --limit 1kB --today 2027-01-07"
-    )
-    expect again.stdout.starts_with("Moves\n  none\n")
+    expect run_command(staged_reader).stdout.starts_with("Moves\n  none\n")
   })
 }
 
@@ -191,7 +198,7 @@ test "hidden files in a pack, empty files and empty packs are all staged" with s
     expect run_command(approved_command()).exit_code == 0
     for path in [".mix", ".cache/index"] { expect read_file("out/packs/music/{path}") == "x" }
     expect read_file("out/packs/music/silence") == ""
-    expect scenarios.main_host().edit_disk(fake => fake.is_folder("out/packs/empty"))
+    expect is_folder("out/packs/empty")
   })
 }
 
@@ -207,10 +214,7 @@ test "a code isn't accepted once the plan would differ" with scenarios {
       else => command = command.replace("1kB", "900")
     }
 
-    expect run_command(command) == refused(
-      "that code isn't for this plan: a file or an option differs from the preview's, so preview again"
-    )
-    expect read_file("out/manifest.json") is none
+    expect_stale(command)
   })
 }
 
@@ -221,7 +225,7 @@ test "every digit of a code counts, and one that's cut short is a wrong command 
     end = command.size - " --out out".size
     for at in (end - 16)..end {
       mistyped = command[..at] + (if command[at] == '0' { "1" } else { "0" }) + command[at + 1..]
-      expect run_command(mistyped).stderr.contains("that code isn't for this plan")
+      expect_stale(mistyped)
     }
 
     expect run_command(command[..end - 1] + command[end..]).exit_code == 2
@@ -233,8 +237,8 @@ test "a code isn't accepted once a pack's season differs, though the moves are t
   with_game(() => {
     write_file("packs/extras/readme", "x")
     command = approved_command()
-    write_file("seasons.json", seasons_json.replace(`"levels"`, `"packs": ["extras"], "levels"`))
-    expect run_command(command).stderr.contains("that code isn't for this plan")
+    write_winter([samples.this_winter()], packs: ["extras"])
+    expect_stale(command)
   })
 }
 
@@ -455,8 +459,7 @@ test "for any game, the preview, the manifest and the staged files agree and kee
     installed = read_tree(installed_folder)
     shown = run_preview_command(options)
     expect shown.exit_code == 0
-    code = shown.stdout.words().last() else panic("the preview is empty")
-    staged = run_command("stage {inputs_given} {options} --approve {code} --out out")
+    staged = run_command(stage_command(options, code_of(shown)))
     expect staged.exit_code == 0 and read_tree("packs") == before
     expect read_tree(installed_folder) == installed
 
@@ -508,21 +511,49 @@ fn write_packs(folder: Str, packs: Str) {
   }
 }
 
-// The rink, which opens each winter, needs the sled and the snow. The town needs the rest, apart
-// from the credits. The prices have had one edit.
-fn with_release(shipped: Str, current: Str, scene: fn()) {
-  paths = samples.game_of(current).paths().filter(path => path != "credits")
-  needs = paths.map(path => if path is "sled" | "snow" { "rink,{path}\n" } else { "town,{path}\n" })
-  winters = seasons_json.replace(`}], `, `}, {"from": "2027-12-01", "to": "2028-01-31"}], `)
+// Writes rows that are given as "town,atlas rink,sled".
+fn write_levels(rows: Str) {
+  write_file("levels.csv", "level,asset\n" + rows.replace(" ", "\n"))
+}
+
+// Writes each asset's edits, with days as samples.add_edits takes them.
+fn write_history(edits: [(Text, List<Int>)]) {
+  rows = edits.flat_map(((path, days)) => {
+    days.map(day => "{samples.days_from_today(day - 365)},{path}\n")
+  })
+
+  write_file("history.csv", "date,asset\n" + rows.join(""))
+}
+
+// Makes winter the only season, with the rink as its level.
+fn write_winter(dates: [Period], packs: [Text] = []) {
+  winter = inputs.SeasonEntry { name: "winter", dates, levels: ["rink"], packs }
+  write_file("seasons.json", json.encode([winter]))
+}
+
+// Sets up a game with these current packs. The rink, which opens each winter, needs the sled and
+// the snow. The town needs the rest, apart from the credits. The prices have had one edit.
+fn with_packs(packs: Str, scene: fn()) {
+  paths = samples.game_of(packs).paths().filter(path => path != "credits")
+  needs = paths.map(path => if path is "sled" | "snow" { "rink,{path}" } else { "town,{path}" })
   scenarios.run(main, autostart: false, () => {
+    write_packs("packs", packs)
+    write_levels(needs.join(" "))
+    write_history(if paths.has("prices") { [("prices", [305])] } else { [] })
+    if paths.has("sled") {
+      write_winter([samples.this_winter(), samples.next_winter()])
+    } else {
+      write_file("seasons.json", "[]")
+    }
+
+    scene()
+  })
+}
+
+// The same, with the packs that players have in the folder "shipped".
+fn with_release(shipped: Str, current: Str, scene: fn()) {
+  with_packs(current, () => {
     write_packs("shipped", shipped)
-    write_packs("packs", current)
-    write_file("levels.csv", "level,asset\n" + needs.join(""))
-    write_file(
-      "history.csv",
-      "date,asset\n" + if paths.has("prices") { "2026-11-08,prices" } else { "" },
-    )
-    write_file("seasons.json", if paths.has("sled") { winters } else { "[]" })
     scene()
   })
 }
@@ -739,6 +770,7 @@ test "a release that can't be brought within the budget is refused" with scenari
   })
 }
 
+// A release that adds an asset to each of two packs, both of which are spared.
 fn with_hat_and_lamp(scene: fn()) {
   with_release(
     "caves: cave=2000; winter: sled=500; world: terrain=3000",
@@ -747,7 +779,9 @@ fn with_hat_and_lamp(scene: fn()) {
   )
 }
 
-const stage_release = "stage {inputs_given} --limit 4000 --shipped shipped --approve 2027-01-07-a8b5793c7af4cd07-70 --out out"
+fn hat_and_lamp_command(out: Str = "out") -> Text {
+  stage_command("--limit 4000 --shipped shipped", "2027-01-07-a8b5793c7af4cd07-70", out)
+}
 
 test "a release is staged with two spared packs' assets in one new pack" with scenarios {
   with_hat_and_lamp(() => {
@@ -755,7 +789,7 @@ test "a release is staged with two spared packs' assets in one new pack" with sc
       write_file("shipped/demo/intro", "This doesn't change the download.")
     }
 
-    expect run_command(stage_release)
+    expect run_command(hat_and_lamp_command())
       == CommandResult { stdout: "Staged 4 packs in out. Players will download 70 bytes.\n" }
     expect read_file("out/packs/permanent.1/hat") == "h".repeat(40)
     expect read_file("out/packs/permanent.1/lamp") == "l".repeat(30)
@@ -764,31 +798,27 @@ test "a release is staged with two spared packs' assets in one new pack" with sc
 
 test "a code is refused if the download differs, or if only one run had --shipped" with scenarios {
   with_hat_and_lamp(() => {
-    var command: Text = stage_release
+    var command = hat_and_lamp_command()
     match each(0..4) {
       0 => write_file("shipped/winter/sled", "S".repeat(500))
       1 => command = command.replace("-70 ", "-71 ")
       2 => command = command.replace("-70 ", " ")
       else => {
         // The moves and the download are the same with and without the option.
-        code = run_preview_command("--limit 4000 --shipped packs").stdout.words().last() else ""
+        code = code_of(run_preview_command("--limit 4000 --shipped packs"))
         expect code.ends_with("-0")
-        command = "stage {inputs_given} --limit 4000 --approve {code} --out out"
+        command = stage_command("--limit 4000", code)
       }
     }
 
-    expect run_command(command) == refused(
-      "that code isn't for this plan: a file or an option differs from the preview's, so preview again"
-    )
-    expect read_file("out/manifest.json") is none
+    expect_stale(command)
   })
 }
 
 test "a code whose download isn't a plain number is a wrong command line" with scenarios {
   with_hat_and_lamp(() => {
-    expect run_command(
-      stage_release.replace("-70 ", each("- ", "-7,0 ", "--70 ", "-+70 "))
-    ).exit_code == 2
+    command = hat_and_lamp_command().replace("-70 ", each("- ", "-7,0 ", "--70 ", "-+70 "))
+    expect run_command(command).exit_code == 2
   })
 }
 
@@ -796,8 +826,7 @@ test "staging never writes into the shipped folder" with scenarios {
   with_hat_and_lamp(() => {
     before = read_tree("shipped")
     out = each("shipped", "shipped/new", "packs/../shipped/world/new")
-    expect run_command(stage_release.replace("--out out", "--out {out}"))
-      == refused("{out} is inside the shipped packs")
+    expect run_command(hat_and_lamp_command(out)) == refused("{out} is inside the shipped packs")
     expect read_tree("shipped") == before
   })
 }
@@ -823,12 +852,8 @@ fn write_pins(paths: [Text]) {
 // The boot settings and the prices have had five edits, on the same days.
 fn with_pinned_game(packs: Str, pins: [Text], scene: fn()) {
   busy = samples.game_of(packs).paths().filter(path => path is "boot" | "prices")
-  edits = [30, 60, 90, 120, 150].flat_map(days => {
-    busy.map(path => "{samples.days_from_today(-days)},{path}\n")
-  })
-
-  with_release(packs, packs, () => {
-    write_file("history.csv", "date,asset\n" + edits.join(""))
+  with_packs(packs, () => {
+    write_history(busy.map(path => (path, [215, 245, 275, 305, 335])))
     write_pins(pins)
     scene()
   })
@@ -999,8 +1024,9 @@ test "a pins file with no rows changes nothing" with scenarios {
 
 test "a pin has to be the exact path of a file in the current packs" with scenarios {
   path = each("Atlas", "atlas ", "base/atlas", "art", "intro")
-  with_pinned_game("{boot_packs} art/tree=1", ["boot", path], () => {
-    write_packs("shipped", "demo: intro=1")
+  packs = "{boot_packs} art/tree=1"
+  with_pinned_game(packs, ["boot", path], () => {
+    write_packs("shipped", "{packs}; demo: intro=1")
     expect run_preview_command(pinned_options + each("", " --shipped shipped"))
       == refused("{path} is pinned, but isn't in any current pack")
   })
@@ -1022,13 +1048,9 @@ test "the pins file is read as the other lists are" with scenarios {
   })
 }
 
-fn stage_with_pins(fingerprint: Str) -> CommandResult {
-  run_command("stage {inputs_given} {pinned_options} --approve 2027-01-07-{fingerprint} --out out")
-}
-
 test "a pinned asset is staged in the pack that had it" with scenarios {
   with_pinned_game(boot_packs, ["boot"], () => {
-    expect stage_with_pins("ab64c4d53354b70e")
+    expect run_command(stage_command(pinned_options, "2027-01-07-ab64c4d53354b70e"))
       == CommandResult { stdout: "Staged 3 packs in out. Players will download 1,090 bytes.\n" }
     expect read_file("out/packs/base/boot") == "b".repeat(40)
     expect read_file("out/packs/permanent.1/atlas") == "a".repeat(1000)
@@ -1038,13 +1060,11 @@ test "a pinned asset is staged in the pack that had it" with scenarios {
 test "a code from a preview without pins only passes if they lead to the same moves"
     with scenarios {
   with_pinned_game(boot_packs, ["boot"], () => {
-    expect stage_with_pins("7ec8f6da9f4e733c") == refused(
-      "that code isn't for this plan: a file or an option differs from the preview's, so preview again"
-    )
-    expect read_file("out/manifest.json") is none
+    command = stage_command(pinned_options, "2027-01-07-7ec8f6da9f4e733c")
+    expect_stale(command)
 
     write_pins(["atlas", "theme"])
-    expect stage_with_pins("7ec8f6da9f4e733c").exit_code == 0
+    expect run_command(command).exit_code == 0
   })
 }
 
@@ -1059,8 +1079,7 @@ fn is_folder(path: Str) -> Bool {
 fn has_staged() -> Bool { is_folder("out") }
 
 test "a second levels file is refused" with scenarios {
-  packs = "base: atlas=1000; winter: font=100 sled=500"
-  with_release(packs, packs, () => {
+  with_packs("base: atlas=1000; winter: font=100 sled=500", () => {
     write_file("town.csv", "level,asset\ntown,atlas\ntown,font\n")
     write_file("levels.csv", "level,asset\nrink,font\nrink,sled\n")
     expect run_command("preview --today 2027-01-07 --levels town.csv {inputs_given} --limit 3000")
@@ -1151,13 +1170,13 @@ test "a pack that's renamed only in case is refused, and nothing is staged" with
     expect run_preview_command(options) == refusal
 
     code = "2027-01-07-4446ab95aebbe5aa-1000"
-    expect run_command("stage {inputs_given} {options} --approve {code} --out out") == refusal
+    expect run_command(stage_command(options, code)) == refusal
     expect not has_staged()
   })
 }
 
 test "two current packs whose names differ only in case are refused" with scenarios {
-  with_release("none:", "Music: theme=200; music: jingle=100", () => {
+  with_packs("Music: theme=200; music: jingle=100", () => {
     expect run_preview_command("--limit 3000")
       == refused("pack music would clash with pack Music on a disk that ignores case: rename one")
   })
@@ -1267,12 +1286,12 @@ test "each folder among the current packs is staged or noted, and a noted one ch
   options = "--limit 4000 --shipped shipped"
   with_hat_and_lamp(() => {
     for entry in entries.filter(each => not each.name.text.starts_with(".")) { write_entry(entry) }
-    var stdout = run_preview_command(options).stdout
+    shown = run_preview_command(options)
     for entry in entries.filter(each => each.name.text.starts_with(".")) { write_entry(entry) }
 
-    code = stdout.words().last() else panic("the preview failed")
-    expect run_command("stage {inputs_given} {options} --approve {code} --out out").exit_code == 0
+    expect run_command(stage_command(options, code_of(shown))).exit_code == 0
 
+    var stdout = copy shown.stdout
     left_out = EntryName.all
       .map(name => "{name.text}")
       .filter(name => is_folder("packs/{name}") and not is_folder("out/packs/{name}"))
@@ -1285,39 +1304,36 @@ test "each folder among the current packs is staged or noted, and a noted one ch
   })
 }
 
-// `edits` are written as "3-01,news", for dates in 2026.
-fn write_winter_lists(needs: Str, edits: Str, opens: Str) {
-  write_file("levels.csv", "level,asset\n" + needs.replace(" ", "\n"))
-  write_file("history.csv", "date,asset\n" + edits.words().map(row => "2026-0{row}\n").join(""))
-  write_file("seasons.json", seasons_json.replace("2027", "2028").replace("2026-12-01", opens))
-}
-
-fn expect_stale(options: Str) {
-  expect run_command("stage {inputs_given} {options} --out out") == refused(
+// Expects the command's approval code to be refused, and nothing to be staged.
+fn expect_stale(command: Str) {
+  expect run_command(command) == refused(
     "that code isn't for this plan: a file or an option differs from the preview's, so preview again"
   )
+  expect not has_staged()
 }
 
 test "a code for moving an asset into an unchanged permanent pack is refused" with scenarios {
-  with_release("none:", "base: atlas=10000 banner=50; shop: badge=200 prices=50", () => {
-    write_winter_lists(
-      "town,atlas rink,banner rink,badge town,prices",
-      "3-01,banner 3-01,prices 4-01,banner 4-01,prices 5-01,banner 5-01,prices",
-      opens: "2027-12-01",
-    )
-    expect_stale("--limit 20000 --pack-cost 1000 --approve 2027-01-07-6b64850525f4ab6f")
+  with_packs("base: atlas=10000 banner=50; shop: badge=200 prices=50", () => {
+    write_levels("town,atlas rink,banner rink,badge town,prices")
+    write_history([
+      ("banner", samples.in_months([3, 4, 5])),
+      ("prices", samples.in_months([3, 4, 5])),
+    ])
+    write_winter([samples.next_winter()])
+    expect_stale(stage_command("--limit 20000 --pack-cost 1000", "2027-01-07-6b64850525f4ab6f"))
   })
 }
 
 test "a code for moving an asset into an unchanged seasonal pack is refused" with scenarios {
   with_release("winter: a=10 b=1 c=20", "extra: map=20 news=10; winter: a=10 b=1 c=20", () => {
-    write_winter_lists(
-      "town,map rink,news rink,a rink,b rink,c",
-      "3-01,a 3-01,news 4-01,a 4-01,news 5-01,b 5-01,news",
-      opens: "2027-01-01",
-    )
-    expect_stale(
-      "--limit 200 --pack-cost 40 --shipped shipped --approve 2027-01-07-dd3feb30b451e20c-61"
-    )
+    write_levels("town,map rink,news rink,a rink,b rink,c")
+    write_history([
+      ("a", samples.in_months([3, 4])),
+      ("b", samples.in_months([5])),
+      ("news", samples.in_months([3, 4, 5])),
+    ])
+    write_winter([samples.long_winter()])
+    options = "--limit 200 --pack-cost 40 --shipped shipped"
+    expect_stale(stage_command(options, "2027-01-07-dd3feb30b451e20c-61"))
   })
 }
