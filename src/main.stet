@@ -195,7 +195,7 @@ fn repeated_input() -> Text? {
   })
 }
 
-fn main() -> u8 {
+pub fn main() -> u8 {
   options = cli.read<Options>("repack") catch e { return cli.report(e) }
   if repeated_input() is some(name) {
     return cli.report(cli.invalid("repack", "--{name} was given more than once"))
