@@ -1,7 +1,7 @@
 // The options, and command lines that are wrong or repeat one.
-import server/scenarios { CommandResult, run_command, write_file }
-import ./commands { has_staged, inputs_given, refused, run_preview_command }
-import ./files { write_pins }
+import server/scenarios { CommandResult, read_file, run_command, write_file }
+import ./commands { has_staged, inputs_given, refused, run_preview_command, stage_command }
+import ./files { is_folder, read_tree, write_packs, write_pins }
 import ./setups {
   boot_packs, pinned_options, with_game, with_hat_and_lamp, with_packs, with_pinned_game,
 }
@@ -57,6 +57,17 @@ test "a second pins file is refused, and nothing is staged" with scenarios {
     stage = "stage --approve 2027-01-07-7ec8f6da9f4e733c --out out {inputs_given} {pinned_options}"
     expect run_command("--pins=boot.csv {stage}") == given_twice("--pins")
     expect not has_staged()
+  })
+}
+
+test "the last --out counts" with scenarios {
+  with_packs("base: atlas=1000 font=100; music: font=100 theme=500", () => {
+    command = stage_command("--limit 3000 --out first", "2027-01-07-137a7f6a161f3e48", "second")
+    expect run_command(command)
+      == CommandResult { stdout: "Staged 2 packs in second. Players will download 500 bytes.\n" }
+    write_packs("expected", "base: atlas=1000 font=100; music: theme=500")
+    expect read_tree("second/packs") == read_tree("expected")
+    expect read_file("second/manifest.json") is not none and not is_folder("first")
   })
 }
 

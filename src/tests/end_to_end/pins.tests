@@ -177,6 +177,29 @@ test "a pin has to be the exact path of a file in the current packs" with scenar
   })
 }
 
+test "a pin on an asset that's in two packs is refused" with scenarios {
+  with_pinned_game("base: atlas=1000 boot=40; music: boot=40 theme=500", ["boot"], () => {
+    expect run_preview_command("--limit 3000 --pins pins.csv")
+      == refused("boot is pinned, but is in both base and music: remove one")
+  })
+}
+
+test "a pin on an asset that has to leave a seasonal pack is refused" with scenarios {
+  with_pinned_game("base: atlas=1000; winter: boot=40 sled=500", ["boot"], () => {
+    expect run_preview_command("--limit 3000 --pins pins.csv") == refused(
+      "boot is pinned in the seasonal pack winter, but is needed at other times: move it or unpin it"
+    )
+  })
+}
+
+test "a pin that keeps a pack over the limit is refused" with scenarios {
+  with_pinned_game("base: atlas=1000 boot=1500 credits=1501", ["boot"], () => {
+    expect run_preview_command("--limit 3000 --pins pins.csv") == refused(
+      "pack base is over the limit with only the files that can't move: unpin some, such as boot"
+    )
+  })
+}
+
 test "the pins file is read as the other lists are" with scenarios {
   with_pinned_game(boot_packs, ["boot"], () => {
     plain = run_preview_command(pinned_options)

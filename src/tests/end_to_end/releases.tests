@@ -1,6 +1,8 @@
 // Previews and stagings with --shipped.
 import server/scenarios { CommandResult, read_file, run_command, write_file }
+import /src/samples { in_months, next_winter }
 import ./commands { refused, run_preview_command }
+import ./files { write_history, write_winter }
 import ./setups { hat_and_lamp_command, with_hat_and_lamp, with_release }
 
 test "a release's edited, added and deleted files count toward its download" with scenarios {
@@ -204,6 +206,47 @@ test "a release spares a pack to meet the budget" with scenarios {
 
       """
     expect run_preview_command("--limit 4000 --budget 40 --pack-cost 5000 --shipped shipped")
+      == CommandResult { stdout }
+  })
+}
+
+test "a pack keeps its added asset if it takes another in" with scenarios {
+  with_release("a: sky=20", "a: sky=20 snow=1; winter: hat=1 sled=10", () => {
+    write_history([("snow", in_months([4, 6]))])
+    write_winter([next_winter()])
+    stdout = """
+      Changes since shipping
+        Pack    Edited  Added  Deleted
+        a            0      1        0
+        winter       0      2        0
+
+      Repairs that the rules require
+        pack winter is seasonal, but has assets that are needed at other times
+
+      Moves
+        Asset  From    To  Bytes  Outlook
+        hat    winter  a       1  stable
+
+      Packs
+        Pack    Season  Status   Files  Bytes  Later bytes
+        a       -       changed      3     22           44
+        winter  winter  new          1     10            0
+
+      Notes
+        Days with edits that the estimate replays: 2
+
+      Downloads
+        Download now, for all new or changed packs         32 bytes
+        Download now, if nothing is moved                  32 bytes
+        Estimate for the next 365 days, without the moves  42 bytes
+        Estimate with the moves                            44 bytes
+        Estimated later cost                                2 bytes
+        Estimated net cost                                  2 bytes
+
+      Approval code: 2027-01-07-93e414199b2763a0-32
+
+      """
+    expect run_preview_command("--limit 4000 --pack-cost 300 --shipped shipped")
       == CommandResult { stdout }
   })
 }
