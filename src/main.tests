@@ -1,8 +1,11 @@
-// The options, and command lines that are wrong or repeat one.
+// The options, and command lines that are wrong or repeat one. The other tests that run main are in
+// tests/end_to_end, by subject.
 import server/scenarios { CommandResult, read_file, run_command, write_file }
-import ./commands { has_staged, inputs_given, refused, run_preview_command, stage_command }
-import ./files { is_folder, read_tree, write_packs, write_pins }
-import ./setups {
+import ./tests/end_to_end/commands {
+  has_staged, inputs_given, refused, run_preview_command, stage_command,
+}
+import ./tests/end_to_end/files { is_folder, read_tree, write_packs, write_pins }
+import ./tests/end_to_end/setups {
   boot_packs, pinned_options, with_game, with_hat_and_lamp, with_packs, with_pinned_game,
 }
 
