@@ -25,61 +25,53 @@
     That includes a pack that gives up just its added assets, since it's then as they have it.
 
 ## Other rules
-- A needed asset that's in no current pack is an error, even if it has shipped.
-- An empty `--shipped` folder means that nothing has shipped. A missing one is an error.
-- Shipped and current packs are matched by their exact names. A pack that's only in the shipped folder
-  is shown with the season that it's named after, if any.
-- A pack isn't spared if its shipped self is over the limit or out of season. An added asset that's a
-  copy of one that stays in another pack is just dropped.
-- When a pack is spared, only the assets that leave count toward a season's total. So one small new
-  badge is small, however much of its season has shipped in that pack.
-- If the download is within `--budget` with nothing moved, but other repairs take it over, packs are
-  spared to make room, and `the download is over the budget` isn't listed.
-- A pack isn't spared if one of its added assets is pinned. Pins on its shipped assets don't matter.
-- A pin is an exact path in the current packs, and one that names no file there is refused, even if
-  it has shipped. A pins file with no rows still needs its heading, as the other lists do.
-- Pins that can't be kept along with rules 1 to 3 are refused with exit 1.
-- Pins don't change the estimate for an arrangement, and only count in the approval code through the
-  moves that they lead to. Pinning a file that no level lists changes no move.
-- The search arranges a pack around its pinned assets as it does around files that no level lists.
-  It's greedy, so pinning an asset that would have stayed anyway can change other moves.
-- A pack that loses a duplicate is rebuilt, unless it's spared. If that was an added asset, the copy
-  that's kept counts as another pack's for rule 13.
-- An empty pack folder is staged as it is, and takes no assets, even if it's new or changed.
-- Files that nothing needs aren't deleted, even once their season is over. The estimate still assumes
-  that the studio deletes an asset when it expires.
-- One expiry alone doesn't move a file, since that would only bring the same download forward.
-- Permissions don't count as contents, for a pack's status or for the approval code. So a file that's
-  made executable after the preview is staged that way.
-- Contents are compared by size and SHA-256. A pack that's only renamed counts as new, and one that's
-  removed costs nothing. Sizes are those of the files, with no compression or headers.
-- A needed asset with identical copies in several packs keeps one. A pack is only rebuilt for that
-  if it leaves another as shipped. The choice is greedy, so it's not always the cheapest repair.
-  Copies that differ are refused. The pack that's left isn't then rebuilt just because its small
-  seasonal assets could join one that's downloaded anyway.
-- When a pack is rebuilt, assets that several seasons need go to permanent packs.
-- A season's total in a rebuilt pack leaves out its pinned assets, and the extra copies that are
-  dropped from it. If it's under the pack cost, the busy assets may get a pack while the stable ones
-  stay, if that costs less.
-- A rebuilt pack's name stays with its pinned files and those that no level lists, or else with its
-  largest part of the same season. New packs are named `permanent.N` or `SEASON.N`.
-- A file over the limit is refused, as is a pack whose unlisted files are over it by themselves, and
-  a `--budget` that's less than the cheapest repairs that the search finds.
+These are the ones that neither SPEC.md nor README.md gives.
+
+### Reading
+- A needed or pinned asset that's in no current pack is refused, even if it has shipped.
+- A CSV list with no rows still needs its heading.
+- Loose files beside the pack folders are refused unless they're hidden. So are links and special
+  files in a pack, hidden or not.
+- A file over the limit is refused, as is a pack whose unlisted files are over it by themselves.
 - A season's name has only letters, digits, `-` and `_`, and isn't `permanent`. Case is ignored when
   a pack is named after it. A season that lists a level or a pack that doesn't exist is refused, as
   is a pack that two seasons own.
 - A season's first and last days are both included, and it doesn't recur unless its dates say so.
-- Today is the date in UTC. Edits after it, and edits of files that are in no pack, are ignored.
-- Hidden names beside the pack folders are skipped, and other loose files there are refused. So are
-  links and special files in a pack.
+- Edits after today, and edits of files that are in no pack, are ignored.
+
+### Comparing
+- Permissions don't count as contents, for a pack's status or for the approval code. So a file that's
+  made executable after the preview is staged that way.
+- Sizes are those of the files, with no compression or headers.
+- Shipped and current packs are matched by their exact names, so one that's only renamed is new. One
+  that's only in the shipped folder is shown with the season that it's named after, if any.
+- Finding clashes and naming new packs ignore more than case: also whitespace at either end of a name,
+  and whether an accented letter is written as one character or two.
+
+### Arranging
+- A `--budget` that's less than the cheapest repairs that the search finds is refused. If the download
+  is within it with nothing moved, but other repairs take it over, packs are spared to make room, and
+  `the download is over the budget` isn't listed.
+- A pack isn't spared if its shipped self is over the limit or out of season.
+- A needed asset with identical copies in several packs keeps one, and copies that differ are refused.
+  A pack that loses its copy is rebuilt, unless it's spared, which just drops an added copy. It's only
+  rebuilt for that if it leaves another as shipped, and that one isn't then rebuilt just because its
+  small seasonal assets could join a pack that's downloaded anyway. The choice is greedy, so it's not
+  always the cheapest repair.
+- If a dropped copy was an added asset, the copy that's kept counts as another pack's for rule 13.
+- A rebuilt pack is arranged around its pinned and unlisted files alike, and its name stays with them,
+  or else with its largest part of the same season. The search is greedy, so pinning an asset that
+  would have stayed anyway can change other moves.
+- A season's total in a pack leaves out the copies that are dropped from it, and in a spared pack the
+  assets that have shipped. If it's under the pack cost, the busy assets may get a pack while the
+  stable ones stay, if that costs less.
+- When a pack is rebuilt, assets that several seasons need go to permanent packs.
+- One expiry alone doesn't move a file, since that would only bring the same download forward.
+- The estimate assumes that the studio deletes an asset when it expires, though the program never does.
+
+### Previewing and staging
 - The note on hidden folders comes just after the count of days, and names the first in order of name.
-  Hidden files and links don't count, nor does anything in `--shipped`. With none, there's no note.
-- To find clashes, packs' names and each name in a path are compared as new packs' names are. Besides
-  case, that ignores whitespace at either end, and whether an accented letter is written as one
-  character or two.
-- Staging never replaces a folder. It keeps executable files executable, but doesn't keep files'
-  times, or empty folders inside a pack.
+- An empty pack folder is staged as it is, and takes no assets, even if it's new or changed.
 - If the copies of a duplicate differ in being executable, the one that stays in its pack decides.
   If none stays, the one in the last pack by name does.
 - If staging succeeds but its last line can't be printed, it exits with 1 and the folder stays.
-- An approval code doesn't expire. It plans from its preview's date.
